@@ -1,0 +1,50 @@
+// What the caller measured, checked once so that the searches can rely on it.
+
+import ./track { Track }
+
+// The searches add up a few lengths at a time, and the sum has to fit in an Int.
+pub const max_length = 1_000_000_000_000_000_000
+
+pub type InvalidInput =
+  | distance_out_of_range(Int)
+  | tolerance_out_of_range(Int)
+  | circumference_out_of_range(Int)
+  | wrong_distance_count(Int)
+
+InvalidInput is Shown {
+  fn text(self) -> Text {
+    match self {
+      :distance_out_of_range(n) => "a distance must be from 0 to 10^18, not {n}"
+      :tolerance_out_of_range(n) => "the tolerance must be from 0 to 10^18, not {n}"
+      :circumference_out_of_range(n) => "the circumference must be from 1 to 10^18, not {n}"
+      :wrong_distance_count(n) => "n points have n(n - 1)/2 distances, which is never {n}"
+    }
+  }
+}
+
+pub type Measurements {
+  pub readonly distances: List<Int>,
+  pub readonly track: Track,
+  pub readonly tolerance: Int,
+  pub readonly point_count: Int,
+}
+
+pub fn Measurements.new(distances: [Int], track: Track, tolerance: Int) -> Measurements {
+  if distances.first_where(distance => not (0 <= distance <= max_length)) is some(distance) {
+    fail InvalidInput.distance_out_of_range(distance)
+  }
+
+  if not (0 <= tolerance <= max_length) { fail InvalidInput.tolerance_out_of_range(tolerance) }
+  if track is :circle(circumference) and not (1 <= circumference <= max_length) {
+    fail InvalidInput.circumference_out_of_range(circumference)
+  }
+
+  point_count = (2 * distances.size).isqrt() + 1
+  if pair_count(point_count) != distances.size {
+    fail InvalidInput.wrong_distance_count(distances.size)
+  }
+
+  Measurements { distances, track, tolerance, point_count }
+}
+
+pub fn pair_count(point_count: Int) -> Int { point_count * (point_count - 1) / 2 }

@@ -1,0 +1,27 @@
+// The line or circle that points lie on, and how distance is measured along it.
+
+// A circle holds its circumference. A distance on it is measured the shorter way around.
+pub type Track = line | circle(Int)
+
+// Returns the distance between two points, one of which is `ahead` of the other by that much.
+pub fn Track.distance(self, ahead: Int) -> Int {
+  match self {
+    :line => ahead
+    :circle(circumference) => min(ahead, circumference - ahead)
+  }
+}
+
+// Whether the points start at 0, ascend, and go less than once around a circle.
+pub spec fn Track.holds(self, points: [Int]) -> Bool {
+  points.size > 0
+    and points[0] == 0
+    and (every i in 1..points.size { points[i - 1] < points[i] })
+    and (if self is :circle(circumference) {
+      points[points.size - 1] < circumference
+    } else {
+      true
+    })
+}
+
+expect Track.line.distance(7) == 7
+expect [3, 5, 7].map(ahead => Track.circle(10).distance(ahead)) == [3, 5, 3]
