@@ -12,16 +12,13 @@ pub fn Track.distance(self, ahead: Int) -> Int {
 }
 
 // Whether the points start at 0, ascend, and go less than once around a circle.
-pub spec fn Track.holds(self, points: [Int]) -> Bool {
-  points.size > 0
-    and points[0] == 0
-    and (every i in 1..points.size { points[i - 1] < points[i] })
-    and (if self is :circle(circumference) {
-      points[points.size - 1] < circumference
-    } else {
-      true
-    })
+pub fn Track.holds(self, points: [Int]) -> Bool {
+  last = points.last() else return false
+  if self is :circle(circumference) and last >= circumference { return false }
+  points[0] == 0 and every i in 1..points.size { points[i - 1] < points[i] }
 }
 
 expect Track.line.distance(7) == 7
 expect [3, 5, 7].map(ahead => Track.circle(10).distance(ahead)) == [3, 5, 3]
+expect Track.circle(4).holds([0, 1, 3]) and not Track.circle(3).holds([0, 1, 3])
+expect not Track.line.holds([0, 1, 1]) and not Track.line.holds([1, 2])
