@@ -1,0 +1,99 @@
+// A layout's mirror images and rotations are its orientations. Only the one that comes first in
+// dictionary order is reported, so a search doesn't have to remember what it has already found.
+
+import ./track { Track }
+
+pub fn is_canonical(points: [Int], track: Track) -> Bool {
+  claim result == comes_first(points, track)
+
+  match track {
+    :line => points <= mirrored(points)
+    :circle(circumference) => {
+      for start in 0..points.size {
+        rotation = rotated(points, start, circumference)
+        if rotation < points or mirrored(rotation) < points { return false }
+      }
+
+      true
+    }
+  }
+}
+
+// Returns the positions as measured backward from the last point.
+fn mirrored(points: [Int]) -> List<Int> {
+  claim result == mirror_of(points)
+
+  last = points.size - 1
+  List.filled_by(points.size, i => points[last] - points[last - i])
+}
+
+// Returns the positions as measured from the point at index `start`.
+pub fn rotated(points: [Int], start: Int, circumference: Int) -> List<Int> {
+  require 0 <= start < points.size
+  claim result == rotation_of(points, start, circumference)
+
+  origin = points[start]
+  points[start..].map(at => at - origin) + points[..start].map(at => at - origin + circumference)
+}
+
+// Of two layouts that differ only by a mirror image or a rotation, at most one is reported.
+pub proof fn only_one_orientation_is_canonical(a: [Int], b: [Int], track: Track) {
+  require a.size > 0, a[0] == 0, comes_first(a, track), comes_first(b, track)
+  require is_orientation_of(b, a, track)
+  claim a == b
+
+  prove mirror_of(mirror_of(a)) == a
+
+  if track is :circle(circumference) {
+    prove every start in 0..a.size {
+      if is_turn_of(b, a, start, circumference) { a == b }
+    } by {
+      turn_is_undone(a, b, start, circumference)
+    }
+  }
+}
+
+proof fn turn_is_undone(a: [Int], b: [Int], start: Int, circumference: Int) {
+  require 0 <= start < a.size, a[0] == 0
+  require comes_first(a, :circle(circumference)), comes_first(b, :circle(circumference))
+  claim if is_turn_of(b, a, start, circumference) { a == b }
+
+  rotation = rotation_of(a, start, circumference)
+  back = if start == 0 { 0 } else { a.size - start }
+  prove rotation_of(rotation, back, circumference) == a
+  prove mirror_of(rotation_of(mirror_of(rotation), start, circumference)) == a
+}
+
+spec fn is_orientation_of(other: [Int], points: [Int], track: Track) -> Bool {
+  match track {
+    :line => other == points or other == mirror_of(points)
+    :circle(circumference) => any start in 0..points.size {
+      is_turn_of(other, points, start, circumference)
+    }
+  }
+}
+
+spec fn is_turn_of(other: [Int], points: [Int], start: Int, circumference: Int) -> Bool {
+  rotation = rotation_of(points, start, circumference)
+  other == rotation or other == mirror_of(rotation)
+}
+
+pub spec fn comes_first(points: [Int], track: Track) -> Bool {
+  match track {
+    :line => points <= mirror_of(points)
+    :circle(circumference) => every start in 0..points.size {
+      points <= rotation_of(points, start, circumference)
+        and points <= mirror_of(rotation_of(points, start, circumference))
+    }
+  }
+}
+
+spec fn mirror_of(points: [Int]) -> [Int] {
+  last = points.last() else return []
+  points.reversed().map(at => last - at)
+}
+
+spec fn rotation_of(points: [Int], start: Int, circumference: Int) -> [Int] {
+  origin = points.get(start) else return points
+  (points[start..] + points[..start].map(at => at + circumference)).map(at => at - origin)
+}
