@@ -2,8 +2,18 @@
 
 pub module
 
-import ./core/measurements
-import ./core/track
+import ./core/layout as pairing
+import ./core/measurements { Measurements }
+import ./core/track as tracks
+import ./search as searches
 
-pub type Track = track.Track
+pub type Track = tracks.Track
 pub type InvalidInput = measurements.InvalidInput
+pub type Layout = pairing.Layout
+pub type Pair = pairing.Pair
+pub type Search = searches.Search
+
+// Yields every layout that fits, one at a time. The distances may be in any order.
+pub fn layouts(distances: [Int]) -> Search fails InvalidInput {
+  Search.new(Measurements.new(distances, :line, 0))
+}

@@ -1,0 +1,82 @@
+// A slow, plain version of the package, written from the spec. It calls none of the package's code.
+
+import gaps { Track }
+
+// Returns the distances between all the pairs, in ascending order.
+pub fn measure(points: [Int], track: Track) -> List<Int> {
+  var distances = List<Int>()
+  for a in points {
+    for b in points {
+      if a >= b { continue }
+      distances.push(if track is :circle(around) { min(b - a, around + a - b) } else { b - a })
+    }
+  }
+
+  distances.sorted()
+}
+
+// Returns the same points for a layout and for each of its shifts, mirror images and rotations.
+pub fn normalized(points: [Int], track: Track) -> List<Int> {
+  var forms = List<List<Int>>()
+  for origin in points {
+    for direction in [1, -1] {
+      var form = points.map(at => (at - origin) * direction)
+      if track is :circle(around) { form = form.map(at => at.floor_mod(around)) }
+      if form.all(at => at >= 0) { forms.push(form.sorted()) }
+    }
+  }
+
+  forms.sorted()[0]
+}
+
+// Returns every ascending list of `count` positions that starts at 0 and doesn't pass `last`.
+pub fn arrangements(count: Int, last: Int) -> List<List<Int>> {
+  if count == 1 { return [[0]] }
+  var all = List<List<Int>>()
+  for start in arrangements(count - 1, last) {
+    for at in start[start.size - 1] + 1..=last { all.push(start + [at]) }
+  }
+
+  all
+}
+
+// Returns the layouts that fit, in dictionary order, by trying every arrangement.
+pub fn fitting(count: Int, distances: [Int], track: Track, tolerance: Int) -> List<List<Int>> {
+  last = if track is :circle(around) { around - 1 } else { (distances.max() else 0) + tolerance }
+  arrangements(count, last).filter(points => {
+    can_pair(distances, measure(points, track), tolerance) and points == normalized(points, track)
+  })
+}
+
+// This is general bipartite matching, so it doesn't assume that pairing in sorted order is enough.
+fn can_pair(given: [Int], actual: [Int], tolerance: Int) -> Bool {
+  var partners = Map<Int, Int>()
+  for distance in given {
+    var tried = Set<Int>()
+    if not find_partner(distance, actual, tolerance, edit partners, edit tried) { return false }
+  }
+
+  true
+}
+
+fn find_partner(
+  distance: Int,
+  actual: [Int],
+  tolerance: Int,
+  edit partners: Map<Int, Int>,
+  edit tried: Set<Int>,
+) -> Bool {
+  for i, candidate in actual {
+    if (candidate - distance).abs() > tolerance or tried.has(i) { continue }
+    tried.add(i)
+    if partners.get(i) is some(rival)
+        and not find_partner(rival, actual, tolerance, edit partners, edit tried) {
+      continue
+    }
+
+    partners[i] = distance
+    return true
+  }
+
+  false
+}
