@@ -14,6 +14,6 @@ pub type Pair = pairing.Pair
 pub type Search = searches.Search
 
 // Yields every layout that fits, one at a time. The distances may be in any order.
-pub fn layouts(distances: [Int]) -> Search fails InvalidInput {
-  Search.new(Measurements.new(distances, :line, 0))
+pub fn layouts(distances: [Int], track: Track = :line) -> Search fails InvalidInput {
+  Search.new(Measurements.new(distances, track, 0))
 }

@@ -3,17 +3,30 @@
 import ./core/layout { Layout, explains, fit }
 import ./core/measurements { Measurements }
 import ./core/symmetry { comes_first, is_canonical }
+import ./exact/circle { CircleSearch }
 import ./exact/line { LineSearch }
 
+type Method = line(LineSearch) | circle(CircleSearch)
+
 // An iterator over the layouts that fit. It works only when it's asked for the next one.
-pub type Search { internal readonly measured: Measurements, method: LineSearch }
+pub type Search { internal readonly measured: Measurements, method: Method }
 
 internal fn Search.new(take measured: Measurements) -> Search {
-  Search { method: LineSearch.new(measured), measured }
+  method = match measured.track {
+    :line => Method.line(LineSearch.new(measured))
+    :circle(circumference) => Method.circle(CircleSearch.new(measured, circumference))
+  }
+
+  Search { measured, method }
 }
 
 // Whether there's nothing left to try. Until then, there may be more layouts.
-pub fn Search.is_finished(self) -> Bool { @method.is_finished() }
+pub fn Search.is_finished(self) -> Bool {
+  match @method {
+    :line(search) => search.is_finished()
+    :circle(search) => search.is_finished()
+  }
+}
 
 // Tries one choice, and returns a layout if that completes one. Unlike `next`, it lets the caller
 // stop a long search, as at a deadline.
@@ -22,6 +35,13 @@ pub fn Search.step(edit self) -> Layout? {
 
   points = try @method.step()
   if is_canonical(points, @measured.track) { fit(points, @measured) } else { none }
+}
+
+fn Method.step(edit self) -> List<Int>? {
+  match edit self {
+    :line(search) => search.step()
+    :circle(search) => search.step()
+  }
 }
 
 pub Search is Iterator {

@@ -1,5 +1,5 @@
 // A layout's mirror images and rotations are its orientations. Only the one that comes first in
-// dictionary order is reported, so a search doesn't have to remember what it has already found.
+// dictionary order is reported.
 
 import ./track { Track }
 
@@ -19,6 +19,18 @@ pub fn is_canonical(points: [Int], track: Track) -> Bool {
   }
 }
 
+pub fn canonical_on_circle(points: [Int], circumference: Int) -> List<Int> {
+  var first = copy points
+  for start in 0..points.size {
+    rotation = rotated(points, start, circumference)
+    for orientation in [mirrored(rotation), rotation] {
+      if orientation < first { first = orientation }
+    }
+  }
+
+  first
+}
+
 // Returns the positions as measured backward from the last point.
 fn mirrored(points: [Int]) -> List<Int> {
   claim result == mirror_of(points)
@@ -28,7 +40,7 @@ fn mirrored(points: [Int]) -> List<Int> {
 }
 
 // Returns the positions as measured from the point at index `start`.
-pub fn rotated(points: [Int], start: Int, circumference: Int) -> List<Int> {
+fn rotated(points: [Int], start: Int, circumference: Int) -> List<Int> {
   require 0 <= start < points.size
   claim result == rotation_of(points, start, circumference)
 

@@ -6,6 +6,7 @@ test "of a line's two directions, the one that starts with the smaller gaps is r
 test "one of a triangle's six orientations is reported" {
   orientations = [[0, 1, 3], [0, 2, 9], [0, 7, 8], [0, 2, 3], [0, 7, 9], [0, 1, 8]]
   expect orientations.filter(points => is_canonical(points, :circle(10))) == [[0, 1, 3]]
+  expect orientations.all(points => canonical_on_circle(points, 10) == [0, 1, 3])
 }
 
 test "a layout that is its own mirror image or rotation is still reported" {

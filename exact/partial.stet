@@ -42,6 +42,17 @@ pub fn Partial.place(edit self, position: Int) -> Bool {
   true
 }
 
+// Whether each distance from `position` to a placed point is unexplained. Placing it can still
+// fail, if it needs one of them twice.
+pub fn Partial.allows(self, position: Int) -> Bool {
+  // The newest point is the likeliest to rule it out.
+  for point in reverse @points {
+    if @find_unexplained(position, point) is none { return false }
+  }
+
+  true
+}
+
 // Takes back all but the first `count` points.
 pub fn Partial.back_up_to(edit self, count: Int) {
   while @points.size > count {

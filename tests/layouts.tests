@@ -1,8 +1,8 @@
-import gaps
+import gaps { Track }
 import ./model
 
-fn found(distances: [Int]) -> List<List<Int>> {
-  gaps.layouts(distances).map(layout => layout.points).sorted()
+fn found(distances: [Int], track: Track = :line) -> List<List<Int>> {
+  gaps.layouts(distances, track).map(layout => layout.points).sorted()
 }
 
 expect found([]) == [[0]]
@@ -11,7 +11,8 @@ expect found([2, 2, 3, 3, 4, 5, 6, 7, 8, 10]) == [[0, 2, 4, 7, 10]]
 expect found([1, 2, 4]).is_empty()
 
 test "two points never share a position" {
-  expect found([0]).is_empty() and found([0, 5, 5]).is_empty()
+  track = each(Track.line, Track.circle(10))
+  expect found([0], track).is_empty() and found([0, 5, 5], track).is_empty()
 }
 
 test "Bloom's two rulers have the same distances, and both are found" {
@@ -19,12 +20,25 @@ test "Bloom's two rulers have the same distances, and both are found" {
   expect found(distances) == [[0, 1, 4, 10, 12, 17], [0, 1, 8, 11, 13, 17]]
 }
 
+test "no distance on a circle is more than half of the way around" {
+  expect found([5], :circle(10)) == [[0, 5]]
+  expect found([each(6, 10, 15)], :circle(10)).is_empty()
+}
+
+test "the two chords that have every interval of the octave are both found" {
+  expect found([1, 2, 3, 4, 5, 6], :circle(12)) == [[0, 1, 3, 7], [0, 1, 4, 6]]
+}
+
 test "every small layout is rebuilt, along with all that share its distances" {
-  count = each(1..=14)
+  size = each(1..=13)
+  track = each(Track.line, Track.circle(size))
   var families = Map<List<Int>, Set<List<Int>>>()
-  for points in model.arrangements(count, 13) {
-    families.get_or_insert(model.measure(points, :line), Set()).add(model.normalized(points, :line))
+  for count in 1..=size {
+    for points in model.arrangements(count, size - 1) {
+      edit family = families.get_or_insert(model.measure(points, track), Set())
+      family.add(model.normalized(points, track))
+    }
   }
 
-  for distances, family in families { expect found(distances) == family.keys().sorted() }
+  for distances, family in families { expect found(distances, track) == family.keys().sorted() }
 }
