@@ -2,14 +2,20 @@
 
 import ./core/layout { Layout, explains, fit }
 import ./core/measurements { Measurements }
-import ./core/symmetry { comes_first, is_canonical }
+import ./core/symmetry { canonical, comes_first }
 import ./exact/circle { CircleSearch }
 import ./exact/line { LineSearch }
 
 type Method = line(LineSearch) | circle(CircleSearch)
 
 // An iterator over the layouts that fit. It works only when it's asked for the next one.
-pub type Search { internal readonly measured: Measurements, method: Method }
+pub type Search {
+  internal readonly measured: Measurements,
+  method: Method,
+
+  // A method may reach a layout in several orientations, so this remembers those already yielded.
+  internal readonly reported: Set<List<Int>> = Set(),
+}
 
 internal fn Search.new(take measured: Measurements) -> Search {
   method = match measured.track {
@@ -31,10 +37,11 @@ pub fn Search.is_finished(self) -> Bool {
 // Tries one choice, and returns a layout if that completes one. Unlike `next`, it lets the caller
 // stop a long search, as at a deadline.
 pub fn Search.step(edit self) -> Layout? {
-  claim if result is some(layout) { may_report(layout, @measured) }
+  claim reports_only(result, old self, self)
 
-  points = try @method.step()
-  if is_canonical(points, @measured.track) { fit(points, @measured) } else { none }
+  points = canonical(try @method.step(), @measured.track)
+  if not @reported.add(points) { return none }
+  fit(points, @measured) else panic("a method proposes only points that fit")
 }
 
 fn Method.step(edit self) -> List<Int>? {
@@ -46,7 +53,8 @@ fn Method.step(edit self) -> List<Int>? {
 
 pub Search is Iterator {
   fn next(edit self) -> Layout? {
-    claim if result is some(layout) { may_report(layout, @measured) } else { @is_finished() }
+    claim reports_only(result, old self, self)
+    claim if result is none { @is_finished() }
 
     while not @is_finished() {
       if @step() is some(layout) { return layout }
@@ -56,6 +64,12 @@ pub Search is Iterator {
   }
 }
 
-pub spec fn may_report(layout: Layout, measured: Measurements) -> Bool {
-  explains(layout, measured) and comes_first(layout.points, measured.track)
+// Whether all that was reported between two states is `found`, which is valid and new.
+pub spec fn reports_only(found: Layout?, before: Search, after: Search) -> Bool {
+  if not identical(after.measured, before.measured) { return false }
+  layout = found else return after.reported.keys() == before.reported.keys()
+  explains(layout, after.measured)
+    and comes_first(layout.points, after.measured.track)
+    and not before.reported.has(layout.points)
+    and after.reported.keys() == before.reported.keys() + [layout.points]
 }

@@ -3,32 +3,29 @@
 
 import ./track { Track }
 
-pub fn is_canonical(points: [Int], track: Track) -> Bool {
-  claim result == comes_first(points, track)
+pub fn canonical(take points: List<Int>, track: Track) -> List<Int> {
+  claim comes_first(result, track)
 
-  match track {
-    :line => points <= mirrored(points)
-    :circle(circumference) => {
-      for start in 0..points.size {
-        rotation = rotated(points, start, circumference)
-        if rotation < points or mirrored(rotation) < points { return false }
-      }
-
-      true
-    }
-  }
+  while earlier_orientation(points, track) is some(earlier) { points = earlier }
+  points
 }
 
-pub fn canonical_on_circle(points: [Int], circumference: Int) -> List<Int> {
-  var first = copy points
-  for start in 0..points.size {
-    rotation = rotated(points, start, circumference)
-    for orientation in [mirrored(rotation), rotation] {
-      if orientation < first { first = orientation }
-    }
+fn earlier_orientation(points: [Int], track: Track) -> List<Int>? {
+  claim (result is none) == comes_first(points, track)
+
+  :circle(circumference) = track else {
+    mirror = mirrored(points)
+    return if mirror < points { mirror } else { none }
   }
 
-  first
+  for start in 0..points.size {
+    rotation = rotated(points, start, circumference)
+    if rotation < points { return rotation }
+    mirror = mirrored(rotation)
+    if mirror < points { return mirror }
+  }
+
+  none
 }
 
 // Returns the positions as measured backward from the last point.

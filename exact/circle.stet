@@ -6,7 +6,6 @@
 // layouts that have it and then those that don't.
 
 import ../core/measurements { Measurements }
-import ../core/symmetry { canonical_on_circle }
 import ./partial { Partial }
 
 // The layouts that have the first `depth` points, and the rest among the ascending `open`
@@ -18,9 +17,6 @@ pub type CircleSearch {
   point_count: Int,
   partial: Partial,
   branches: List<Branch>,
-
-  // A layout is reached once for each way to lay its largest distance on the fixed one.
-  reported: Set<List<Int>> = Set(),
 }
 
 pub fn CircleSearch.new(measured: Measurements, circumference: Int) -> CircleSearch {
@@ -39,16 +35,12 @@ pub fn CircleSearch.new(measured: Measurements, circumference: Int) -> CircleSea
 
 pub fn CircleSearch.is_finished(self) -> Bool { @branches.is_empty() }
 
-// Takes up one branch, and returns its points if they're a new, complete layout.
+// Takes up one branch, and returns its points if they explain every distance.
 pub fn CircleSearch.step(edit self) -> List<Int>? {
   var branch = try @branches.pop()
   depth = branch.depth
   @partial.back_up_to(depth)
-  largest = @partial.largest_unexplained() else {
-    points = canonical_on_circle(@partial.points.sorted(), @circumference)
-    return if @reported.add(points) { points } else { none }
-  }
-
+  largest = @partial.largest_unexplained() else return @partial.points.sorted()
   if depth + branch.open.size < @point_count { return none }
   position = branch.open.remove(try @find_end_of(largest, branch.open))
   if @partial.place(position) {
