@@ -2,8 +2,10 @@
 
 pub module
 
+import ./answer { layouts_in }
 import ./core/layout as pairing
 import ./core/measurements { Measurements }
+import ./core/symmetry
 import ./core/track as tracks
 import ./search as searches
 
@@ -11,9 +13,31 @@ pub type Track = tracks.Track
 pub type InvalidInput = measurements.InvalidInput
 pub type Layout = pairing.Layout
 pub type Pair = pairing.Pair
+pub type Answer = answer.Answer
 pub type Search = searches.Search
 
-// Yields every layout that fits, one at a time. The distances may be in any order.
+// Finds the layouts whose pairs of points have these distances, which may be in any order.
+//
+// A few inputs take exponential time, so set `max_steps` if the call has to end soon.
+pub fn rebuild(
+  distances: [Int],
+  track: Track = :line,
+  max_layouts: Size = 100,
+  max_steps: Size? = none,
+) -> Answer fails InvalidInput {
+  claim if succeeds {
+    every layout in layouts_in(result) {
+      pairing.explains(layout, distances, track, 0) and symmetry.comes_first(layout.points, track)
+    }
+  }
+
+  claim if succeeds { layouts_in(result).all_distinct(layout => layout.points) }
+
+  var search = layouts(distances, track)
+  answer.gather(edit search, max_layouts, max_steps)
+}
+
+// Yields the same layouts as `rebuild`, one at a time and with no limit.
 pub fn layouts(distances: [Int], track: Track = :line) -> Search fails InvalidInput {
   Search.new(Measurements.new(distances, track, 0))
 }

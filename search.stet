@@ -68,8 +68,12 @@ pub Search is Iterator {
 pub spec fn reports_only(found: Layout?, before: Search, after: Search) -> Bool {
   if not identical(after.measured, before.measured) { return false }
   layout = found else return after.reported.keys() == before.reported.keys()
-  explains(layout, after.measured)
-    and comes_first(layout.points, after.measured.track)
+  may_report(layout, after.measured)
     and not before.reported.has(layout.points)
     and after.reported.keys() == before.reported.keys() + [layout.points]
+}
+
+pub spec fn may_report(layout: Layout, measured: Measurements) -> Bool {
+  explains(layout, measured.distances, measured.track, measured.tolerance)
+    and comes_first(layout.points, measured.track)
 }

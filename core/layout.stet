@@ -13,7 +13,10 @@ pub data Layout { points: List<Int>, pairs: List<Pair> }
 // Returns the layout of these points, or none if they don't fit.
 pub fn fit(points: [Int], measured: Measurements) -> Layout? {
   require measured.track.holds(points)
-  claim if result is some(layout) { layout.points == points and explains(layout, measured) }
+  claim if result is some(layout) {
+    layout.points == points
+      and explains(layout, measured.distances, measured.track, measured.tolerance)
+  }
 
   // If any pairing is within the tolerance, so is the one that pairs both lists in sorted order.
   by_distance = all_pairs(points, measured.track).sorted_by(pair => pair.distance)
@@ -65,12 +68,10 @@ fn in_order_of(distances: [Int], pairs: [Pair]) -> List<Pair> {
 }
 
 // Whether the layout pairs the distances and its pairs of points one to one, within the tolerance.
-pub spec fn explains(layout: Layout, measured: Measurements) -> Bool {
-  has_each_pair_once(layout.pairs, layout.points, measured.track)
-    and layout.pairs.size == measured.distances.size
-    and every k, pair in layout.pairs {
-      -measured.tolerance <= pair.distance - measured.distances[k] <= measured.tolerance
-    }
+pub spec fn explains(layout: Layout, distances: [Int], track: Track, tolerance: Int) -> Bool {
+  has_each_pair_once(layout.pairs, layout.points, track)
+    and layout.pairs.size == distances.size
+    and every k, pair in layout.pairs { -tolerance <= pair.distance - distances[k] <= tolerance }
 }
 
 pub spec fn has_each_pair_once(pairs: [Pair], points: [Int], track: Track) -> Bool {

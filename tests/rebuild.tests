@@ -1,0 +1,36 @@
+import gaps { Track }
+import ./model
+
+// Exactly two layouts have these distances.
+const ambiguous = [1, 2, 3, 4, 5, 6, 7, 8, 9, 10, 11, 12, 13, 16, 17]
+
+expect gaps.rebuild([3, 1, 2]) is :only(layout) and layout.points == [0, 1, 3]
+expect gaps.rebuild([1, 2, 4]) is :no_fit
+expect gaps.rebuild([2, 3, 4], :circle(9)) is :only(layout) and layout.points == [0, 2, 5]
+expect gaps.rebuild(ambiguous) is :several([_, _])
+expect gaps.rebuild([1, 2]) fails :wrong_distance_count(2)
+
+test "a limit on layouts doesn't make one look like the only answer" {
+  expect gaps.rebuild(ambiguous, max_layouts: 0) is :too_many([])
+  expect gaps.rebuild(ambiguous, max_layouts: 1) is :too_many([_])
+  expect gaps.rebuild(ambiguous, max_layouts: 2) is :several([_, _])
+  expect gaps.rebuild([3, 1, 2], max_layouts: 1) is :only(_)
+}
+
+test "a search that's stopped at any step says so" {
+  var sizes = List<Int>(), max_steps = 0
+  while gaps.rebuild(ambiguous, max_steps: max_steps) is :unfinished(found) {
+    sizes.push_unique(found.size)
+    max_steps += 1
+  }
+
+  expect sizes == [0, 1, 2]
+  expect gaps.rebuild(ambiguous, max_steps: max_steps) is :several([_, _])
+}
+
+test "evenly spaced points, whose distances repeat the most, have one layout" {
+  track = each(Track.line, Track.circle(300))
+  points = List.filled_by(60, i => 5 * i)
+  expect gaps.rebuild(model.measure(points, track), track, max_steps: 1000) is :only(layout)
+    and layout.points == points
+}
