@@ -17,27 +17,31 @@ pub type Answer = answer.Answer
 pub type Search = searches.Search
 
 // Finds the layouts whose pairs of points have these distances, which may be in any order.
+// Each may be off by up to `tolerance`, either way.
 //
 // A few inputs take exponential time, so set `max_steps` if the call has to end soon.
 pub fn rebuild(
   distances: [Int],
   track: Track = :line,
+  tolerance: Int = 0,
   max_layouts: Size = 100,
   max_steps: Size? = none,
 ) -> Answer fails InvalidInput {
   claim if succeeds {
     every layout in layouts_in(result) {
-      pairing.explains(layout, distances, track, 0) and symmetry.comes_first(layout.points, track)
+      pairing.explains(layout, distances, track, tolerance)
+        and symmetry.comes_first(layout.points, track)
     }
   }
 
   claim if succeeds { layouts_in(result).all_distinct(layout => layout.points) }
 
-  var search = layouts(distances, track)
+  var search = layouts(distances, track, tolerance)
   answer.gather(edit search, max_layouts, max_steps)
 }
 
 // Yields the same layouts as `rebuild`, one at a time and with no limit.
-pub fn layouts(distances: [Int], track: Track = :line) -> Search fails InvalidInput {
-  Search.new(Measurements.new(distances, track, 0))
+pub fn layouts(distances: [Int], track: Track = :line, tolerance: Int = 0) -> Search
+    fails InvalidInput {
+  Search.new(Measurements.new(distances, track, tolerance))
 }

@@ -5,8 +5,9 @@ import ./core/measurements { Measurements }
 import ./core/symmetry { canonical, comes_first }
 import ./exact/circle { CircleSearch }
 import ./exact/line { LineSearch }
+import ./tolerant/splitting { TolerantSearch }
 
-type Method = line(LineSearch) | circle(CircleSearch)
+type Method = line(LineSearch) | circle(CircleSearch) | tolerant(TolerantSearch)
 
 // An iterator over the layouts that fit. It works only when it's asked for the next one.
 pub type Search {
@@ -19,6 +20,8 @@ pub type Search {
 
 internal fn Search.new(take measured: Measurements) -> Search {
   method = match measured.track {
+    _ if measured.tolerance > 0 and measured.point_count > 1 =>
+      Method.tolerant(TolerantSearch.new(measured))
     :line => Method.line(LineSearch.new(measured))
     :circle(circumference) => Method.circle(CircleSearch.new(measured, circumference))
   }
@@ -31,6 +34,7 @@ pub fn Search.is_finished(self) -> Bool {
   match @method {
     :line(search) => search.is_finished()
     :circle(search) => search.is_finished()
+    :tolerant(search) => search.is_finished()
   }
 }
 
@@ -48,6 +52,7 @@ fn Method.step(edit self) -> List<Int>? {
   match edit self {
     :line(search) => search.step()
     :circle(search) => search.step()
+    :tolerant(search) => search.step()
   }
 }
 

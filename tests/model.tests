@@ -1,6 +1,7 @@
 // A slow, plain version of the package, written from the spec. It calls none of the package's code.
 
 import gaps { Track }
+import random { Rng }
 
 // Returns the distances between all the pairs, in ascending order.
 pub fn measure(points: [Int], track: Track) -> List<Int> {
@@ -13,6 +14,24 @@ pub fn measure(points: [Int], track: Track) -> List<Int> {
   }
 
   distances.sorted()
+}
+
+// Returns the distances in a random order, each off by up to `noise`.
+pub fn measure_noisily(points: [Int], track: Track, noise: Int, edit rng: Rng) -> List<Int> {
+  var distances = measure(points, track)
+  for edit distance in distances {
+    distance = rng.between(max(distance - noise, 0), distance + noise)
+  }
+
+  rng.shuffle(edit distances)
+  distances
+}
+
+// Returns `count` different positions below `size`.
+pub fn scatter(count: Int, size: Int, edit rng: Rng) -> List<Int> {
+  var points = Set<Int>()
+  while points.size < count { points.add(rng.below(size)) }
+  points.keys()
 }
 
 // Returns the same points for a layout and for each of its shifts, mirror images and rotations.

@@ -1,0 +1,41 @@
+import gaps { Track }
+import random
+import ./model
+
+fn found(distances: [Int], track: Track, tolerance: Int) -> List<List<Int>> {
+  gaps.layouts(distances, track, tolerance).map(layout => layout.points).sorted()
+}
+
+expect found([], :line, 3) == [[0]]
+expect found([10], :line, 1) == [[0, 9], [0, 10], [0, 11]]
+expect found([0], :line, 1) == [[0, 1]]
+expect found([10, 20, 33], :line, 1) == [[0, 11, 32]]
+expect found([10, 20, 34], :line, 1).is_empty()
+expect found([6], :circle(10), 1) == [[0, 5]]
+expect found([7], :circle(11), 1).is_empty()
+expect found([1, 1, 1], :circle(2), 5).is_empty()
+
+test "any three small distances give the model's layouts" {
+  track = each(Track.line, Track.circle(9), Track.circle(12))
+  tolerance = each(0..=3)
+  for a in 0..=8 {
+    for b in 0..=a {
+      for c in 0..=b {
+        expect found([b, a, c], track, tolerance) == model.fitting(3, [a, b, c], track, tolerance)
+      }
+    }
+  }
+}
+
+test "noisy distances give the model's layouts" (seed: Int, is_circle: Bool) {
+  var rng = random.new(seed)
+  count = rng.between(2, 6)
+  size = rng.between(count, 40 - 4 * count)
+  track = if is_circle { Track.circle(size) } else { Track.line }
+  tolerance = rng.between(0, 3)
+
+  // The noise is sometimes more than the tolerance, so that nothing may fit.
+  noise = rng.between(0, tolerance + 1)
+  distances = model.measure_noisily(model.scatter(count, size, edit rng), track, noise, edit rng)
+  expect found(distances, track, tolerance) == model.fitting(count, distances, track, tolerance)
+}

@@ -1,0 +1,105 @@
+// Rebuilds points from distances that are only known within a tolerance.
+//
+// Trying each position would multiply the work by the tolerance for every point. So this search
+// places a point in a whole span of positions at once. It splits regions of layouts into parts that
+// don't overlap, and narrows each part, until one holds a single layout or none.
+
+import ../core/measurements { Measurements }
+import ../core/track { Track }
+import ./region { Region, Span }
+import ./windows { Arc, Choice, Windows }
+
+pub type TolerantSearch { track: Track, tolerance: Int, windows: Windows, regions: List<Region> }
+
+pub fn TolerantSearch.new(measured: Measurements) -> TolerantSearch {
+  require measured.point_count >= 2
+
+  windows = Windows.new(measured)
+  regions: List<Region> = if first_region(measured, windows) is some(region) {
+    [region]
+  } else {
+    []
+  }
+
+  TolerantSearch { track: measured.track, tolerance: measured.tolerance, windows, regions }
+}
+
+fn first_region(measured: Measurements, windows: Windows) -> Region? {
+  // A window is empty if its distance is too long for the circle.
+  if windows.spans.any(window => window.width() < 0) { return none }
+  length = match measured.track {
+    :line => windows.spans[windows.spans.size - 1].high
+    :circle(circumference) => circumference - 1
+  }
+
+  Region.up_to(length, measured.point_count)
+}
+
+pub fn TolerantSearch.is_finished(self) -> Bool { @regions.is_empty() }
+
+// Narrows one region. Returns its points if one layout is left, and splits it if there are more.
+pub fn TolerantSearch.step(edit self) -> List<Int>? {
+  var region = try @regions.pop()
+  orient(edit region, @track)
+  if not @windows.narrow(edit region) { return none }
+  if orient(edit region, @track) and not @windows.narrow(edit region) { return none }
+
+  center = region.center()
+  choice = @placement(region) else @windows.repair(center, region) else pin(center, region)
+  @split(region, choice else return center)
+  none
+}
+
+// Leaves out most mirror images and rotations, by making the first gap no longer than any that
+// could take its place. Returns whether that changed the region.
+fn orient(edit region: Region, track: Track) -> ignorable Bool {
+  last = region.point_count - 1
+  rivals: List<Arc> = match track {
+    :line => [Arc { from: last - 1, to: last }]
+    :circle(wrap) =>
+      List.filled_by(last, from => Arc { from, to: from + 1 }) + [Arc { from: last, to: 0, wrap }]
+  }
+
+  first = Arc { from: 0, to: 1 }
+  var changed = false
+  for rival in rivals {
+    lengths = Span { low: first.lengths(region).low, high: rival.lengths(region).high }
+    if first.limit(edit region, lengths) { changed = true }
+    if rival.limit(edit region, lengths) { changed = true }
+  }
+
+  changed
+}
+
+// Chooses a window for the next point that isn't yet confined to one.
+fn TolerantSearch.placement(self, region: Region) -> Choice? {
+  width = 2 * @tolerance
+  loose = @windows.arcs.filter(arc => arc.lengths(region).width() > width)
+  arc = try loose.max_by(arc => arc.lengths(region).high)
+  high = arc.lengths(region).high
+  Choice { arc, lengths: Span { low: high - width, high } }
+}
+
+// Chooses the position in `points` for the first point that can still move.
+fn pin(points: [Int], region: Region) -> Choice? {
+  for to, position in points {
+    if region.offset(0, to).width() > 0 {
+      return Choice { arc: Arc { from: 0, to }, lengths: Span { low: position, high: position } }
+    }
+  }
+
+  none
+}
+
+// Queues the parts of a region, so that the chosen one is searched first.
+fn TolerantSearch.split(edit self, region: Region, choice: Choice) {
+  all = choice.arc.lengths(region)
+  longer = Span { ..all, low: choice.lengths.high + 1 }
+  shorter = Span { ..all, high: choice.lengths.low - 1 }
+  for lengths in [longer, shorter, choice.lengths] {
+    if lengths.width() < 0 { continue }
+    var part = region
+    choice.arc.limit(edit part, lengths)
+    @regions.push(part)
+  }
+}
