@@ -39,3 +39,22 @@ test "noisy distances give the model's layouts" (seed: Int, is_circle: Bool) {
   distances = model.measure_noisily(model.scatter(count, size, edit rng), track, noise, edit rng)
   expect found(distances, track, tolerance) == model.fitting(count, distances, track, tolerance)
 }
+
+test "the work doesn't grow with the unit of measurement" {
+  unit = each(1, 1_000_000, 10_000_000_000_000)
+  size = 100_000 * unit
+  track = each(Track.line, Track.circle(size))
+  var rng = random.new(each(0..3))
+  points = model.scatter(12, 100_000, edit rng).map(at => at * unit)
+  distances = model.measure_noisily(points, track, 20 * unit, edit rng)
+  expect gaps.rebuild(distances, track, 20 * unit, max_layouts: 5, max_steps: 300) is :too_many(_)
+}
+
+type Extreme = Int where 0 <= it < 6
+
+test "the largest numbers don't overflow" (picks: [Extreme; 12], is_circle: Bool) {
+  most = 1_000_000_000_000_000_000
+  numbers = picks.map(pick => [1, 2, most / 3, most / 2, most - 1, most][pick])
+  track = if is_circle { Track.circle(numbers[10]) } else { Track.line }
+  _ = gaps.rebuild(numbers[..10], track, numbers[11], max_steps: 100)
+}

@@ -42,6 +42,8 @@ pub fn TolerantSearch.step(edit self) -> List<Int>? {
   var region = try @regions.pop()
   orient(edit region, @track)
   if not @windows.narrow(edit region) { return none }
+
+  // This isn't repeated until nothing changes, since each round might gain only 1.
   if orient(edit region, @track) and not @windows.narrow(edit region) { return none }
 
   center = region.center()
@@ -50,34 +52,48 @@ pub fn TolerantSearch.step(edit self) -> List<Int>? {
   none
 }
 
-// Leaves out most mirror images and rotations, by making the first gap no longer than any that
-// could take its place. Returns whether that changed the region.
+// Leaves out most mirror images and rotations, and keeps at least one orientation of each layout.
+// Returns whether that changed the region.
 fn orient(edit region: Region, track: Track) -> ignorable Bool {
   last = region.point_count - 1
-  rivals: List<Arc> = match track {
-    :line => [Arc { from: last - 1, to: last }]
-    :circle(wrap) =>
-      List.filled_by(last, from => Arc { from, to: from + 1 }) + [Arc { from: last, to: 0, wrap }]
-  }
+  var gaps = List.filled_by(last, from => Arc { from, to: from + 1 })
+  :circle(circumference) = track else return keep_in_order(gaps[0], gaps[last - 1], edit region)
 
-  first = Arc { from: 0, to: 1 }
-  var changed = false
-  for rival in rivals {
-    lengths = Span { low: first.lengths(region).low, high: rival.lengths(region).high }
-    if first.limit(edit region, lengths) { changed = true }
-    if rival.limit(edit region, lengths) { changed = true }
+  // A circle can start with its smallest gap, and go on toward the smaller of that gap's neighbors.
+  gaps.push(Arc { from: last, to: 0, wrap: circumference })
+  var changed = keep_in_order(gaps[1], gaps[last], edit region)
+  for gap in gaps[1..] {
+    if keep_in_order(gaps[0], gap, edit region) { changed = true }
   }
 
   changed
 }
 
-// Chooses a window for the next point that isn't yet confined to one.
+fn keep_in_order(shorter: Arc, longer: Arc, edit region: Region) -> Bool {
+  lengths = Span { low: shorter.lengths(region).low, high: longer.lengths(region).high }
+  changed_shorter = shorter.limit(edit region, lengths)
+  longer.limit(edit region, lengths) or changed_shorter
+}
+
+// Chooses a place, as wide as one window, for a point that has more room than that.
 fn TolerantSearch.placement(self, region: Region) -> Choice? {
   width = 2 * @tolerance
   loose = @windows.arcs.filter(arc => arc.lengths(region).width() > width)
-  arc = try loose.max_by(arc => arc.lengths(region).high)
-  high = arc.lengths(region).high
-  Choice { arc, lengths: Span { low: high - width, high } }
+  match @track {
+    // The largest unexplained distance goes at one end. The rest of the region has it at the other.
+    :line => {
+      arc = try loose.max_by(each => each.lengths(region).high)
+      high = arc.lengths(region).high
+      Choice { arc, lengths: Span { low: high - width, high } }
+    }
+
+    // Any two points may be farthest apart, so a circle is filled in outward from its first point.
+    :circle(_) => {
+      arc = try loose.min_by(each => (min(each.from, each.to), each.lengths(region).low))
+      low = arc.lengths(region).low
+      Choice { arc, lengths: Span { low, high: low + width } }
+    }
+  }
 }
 
 // Chooses the position in `points` for the first point that can still move.
