@@ -43,5 +43,12 @@ pub fn rebuild(
 // Yields the same layouts as `rebuild`, one at a time and with no limit.
 pub fn layouts(distances: [Int], track: Track = :line, tolerance: Int = 0) -> Search
     fails InvalidInput {
-  Search.new(Measurements.new(distances, track, tolerance))
+  Search.new(Measurements.new(distances, track, tolerance), :keep)
+}
+
+// Like `layouts`, but skips each layout that is just a variation on an earlier one, meaning that no
+// offset between two points differs by more than twice the tolerance.
+pub fn shapes(distances: [Int], track: Track = :line, tolerance: Int = 0) -> Search
+    fails InvalidInput {
+  Search.new(Measurements.new(distances, track, tolerance), :skip)
 }

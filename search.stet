@@ -5,7 +5,7 @@ import ./core/measurements { Measurements }
 import ./core/symmetry { canonical, comes_first }
 import ./exact/circle { CircleSearch }
 import ./exact/line { LineSearch }
-import ./tolerant/splitting { TolerantSearch }
+import ./tolerant/splitting { TolerantSearch, Variations }
 
 type Method = line(LineSearch) | circle(CircleSearch) | tolerant(TolerantSearch)
 
@@ -18,10 +18,10 @@ pub type Search {
   internal readonly reported: Set<List<Int>> = Set(),
 }
 
-internal fn Search.new(take measured: Measurements) -> Search {
+internal fn Search.new(take measured: Measurements, variations: Variations) -> Search {
   method = match measured.track {
     _ if measured.tolerance > 0 and measured.point_count > 1 =>
-      Method.tolerant(TolerantSearch.new(measured))
+      Method.tolerant(TolerantSearch.new(measured, variations))
     :line => Method.line(LineSearch.new(measured))
     :circle(circumference) => Method.circle(CircleSearch.new(measured, circumference))
   }

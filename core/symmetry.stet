@@ -28,6 +28,15 @@ fn earlier_orientation(points: [Int], track: Track) -> List<Int>? {
   none
 }
 
+pub fn orientations(points: [Int], track: Track) -> List<List<Int>> {
+  rotations: List<List<Int>> = match track {
+    :line => [points]
+    :circle(circumference) => List.filled_by(points.size, i => rotated(points, i, circumference))
+  }
+
+  rotations + rotations.map(rotation => mirrored(rotation))
+}
+
 // Returns the positions as measured backward from the last point.
 fn mirrored(points: [Int]) -> List<Int> {
   claim result == mirror_of(points)

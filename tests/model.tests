@@ -35,7 +35,18 @@ pub fn scatter(count: Int, size: Int, edit rng: Rng) -> List<Int> {
 }
 
 // Returns the same points for a layout and for each of its shifts, mirror images and rotations.
-pub fn normalized(points: [Int], track: Track) -> List<Int> {
+pub fn normalized(points: [Int], track: Track) -> List<Int> { all_forms(points, track).sorted()[0] }
+
+// Whether `b` can be turned so that each two points are as far apart as in `a`, give or take
+// `margin`.
+pub fn is_similar(a: [Int], b: [Int], track: Track, margin: Int) -> Bool {
+  all_forms(b, track).any(form => {
+    moves = List.filled_by(a.size, i => form[i] - a[i])
+    moves.all(one => moves.all(other => one - other <= margin))
+  })
+}
+
+fn all_forms(points: [Int], track: Track) -> List<List<Int>> {
   var forms = List<List<Int>>()
   for origin in points {
     for direction in [1, -1] {
@@ -45,7 +56,7 @@ pub fn normalized(points: [Int], track: Track) -> List<Int> {
     }
   }
 
-  forms.sorted()[0]
+  forms
 }
 
 // Returns every ascending list of `count` positions that starts at 0 and doesn't pass `last`.

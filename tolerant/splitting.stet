@@ -7,21 +7,32 @@
 import ../core/measurements { Measurements }
 import ../core/track { Track }
 import ./region { Region, Span }
+import ./similar { Covered }
 import ./windows { Arc, Choice, Windows }
 
-pub type TolerantSearch { track: Track, tolerance: Int, windows: Windows, regions: List<Region> }
+// Whether to yield a layout that is similar to an earlier one.
+pub type Variations = keep | skip
 
-pub fn TolerantSearch.new(measured: Measurements) -> TolerantSearch {
+pub type TolerantSearch {
+  track: Track,
+  tolerance: Int,
+  variations: Variations,
+  windows: Windows,
+  regions: List<Region>,
+  covered: Covered,
+}
+
+pub fn TolerantSearch.new(measured: Measurements, variations: Variations) -> TolerantSearch {
   require measured.point_count >= 2
 
+  (track, tolerance) = (measured.track, measured.tolerance)
   windows = Windows.new(measured)
-  regions: List<Region> = if first_region(measured, windows) is some(region) {
-    [region]
-  } else {
-    []
-  }
+  var regions = List<Region>()
+  if first_region(measured, windows) is some(region) { regions.push(region) }
 
-  TolerantSearch { track: measured.track, tolerance: measured.tolerance, windows, regions }
+  // Two lengths that fit the same distance can differ by twice the tolerance.
+  covered = Covered.new(track, 2 * tolerance)
+  TolerantSearch { track, tolerance, variations, windows, regions, covered }
 }
 
 fn first_region(measured: Measurements, windows: Windows) -> Region? {
@@ -37,19 +48,39 @@ fn first_region(measured: Measurements, windows: Windows) -> Region? {
 
 pub fn TolerantSearch.is_finished(self) -> Bool { @regions.is_empty() }
 
-// Narrows one region. Returns its points if one layout is left, and splits it if there are more.
+// Narrows one region, and then splits it, drops it or returns a layout from it.
 pub fn TolerantSearch.step(edit self) -> List<Int>? {
   var region = try @regions.pop()
-  orient(edit region, @track)
-  if not @windows.narrow(edit region) { return none }
-
-  // This isn't repeated until nothing changes, since each round might gain only 1.
-  if orient(edit region, @track) and not @windows.narrow(edit region) { return none }
+  if not @narrow(edit region) { return none }
 
   center = region.center()
-  choice = @placement(region) else @windows.repair(center, region) else pin(center, region)
-  @split(region, choice else return center)
+  if @covered.similar_to(center) is some(layout) {
+    if @covered.close_in_on(layout, region) is some(choice) { @split(region, choice) }
+    return none
+  }
+
+  if (@placement(region) else @windows.repair(center, region)) is some(choice) {
+    @split(region, choice)
+    return none
+  }
+
+  // The center fits. Every point is placed, so the rest of the region is similar to it.
+  if @variations is :skip {
+    @covered.add(center)
+    return center
+  }
+
+  choice = pin(center, region) else return center
+  @split(region, choice)
   none
+}
+
+fn TolerantSearch.narrow(self, edit region: Region) -> Bool {
+  orient(edit region, @track)
+  if not @windows.narrow(edit region) { return false }
+
+  // This isn't repeated until nothing changes, since each round might gain only 1.
+  not orient(edit region, @track) or @windows.narrow(edit region)
 }
 
 // Leaves out most mirror images and rotations, and keeps at least one orientation of each layout.

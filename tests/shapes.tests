@@ -1,0 +1,30 @@
+import gaps { Track }
+import random
+import ./model
+
+test "two different shapes aren't buried under the variations of either" {
+  distances = model.measure([0, 1000, 4000, 10_000, 12_000, 17_000], :line)
+  expect gaps.shapes(distances, :line, 50).map(layout => layout.points).sorted()
+    == [[0, 1000, 4000, 10_000, 12_000, 17_000], [0, 1000, 8000, 11_000, 13_000, 17_000]]
+}
+
+test "each layout that fits is similar to a shape, and no two shapes are" (
+  seed: Int,
+  is_circle: Bool,
+) {
+  var rng = random.new(seed)
+  count = rng.between(1, 5)
+  size = rng.between(count, 44 - 4 * count)
+  track = if is_circle { Track.circle(size) } else { Track.line }
+  tolerance = rng.between(0, 2)
+  distances =
+    model.measure_noisily(model.scatter(count, size, edit rng), track, tolerance, edit rng)
+
+  shapes = gaps.shapes(distances, track, tolerance).map(layout => layout.points)
+  fitting = model.fitting(count, distances, track, tolerance)
+  expect shapes.all(shape => fitting.has(shape))
+  for points in fitting {
+    similar = shapes.count(shape => model.is_similar(shape, points, track, 2 * tolerance))
+    expect if shapes.has(points) { similar == 1 } else { similar >= 1 }
+  }
+}

@@ -1,0 +1,44 @@
+// Keeps track of the layouts that are just small variations on one that was already yielded.
+
+import ../core/symmetry { orientations }
+import ../core/track { Track }
+import ./region { Region, Span }
+import ./windows { Arc, Choice }
+
+// Two layouts are similar if, in some orientation, no offset between two points differs by more
+// than `margin`.
+pub type Covered { track: Track, margin: Int, layouts: List<List<Int>> }
+
+pub fn Covered.new(track: Track, margin: Int) -> Covered { Covered { track, margin, layouts: [] } }
+
+pub fn Covered.add(edit self, points: [Int]) { @layouts.append(orientations(points, @track)) }
+
+// Returns a covered layout that these points are similar to, in the same orientation as they are.
+pub fn Covered.similar_to(self, points: [Int]) -> List<Int>? {
+  for layout in @layouts {
+    var least = 0, most = 0
+    for i, position in points {
+      least = min(least, position - layout[i])
+      most = max(most, position - layout[i])
+    }
+
+    if most - least <= @margin { return layout }
+  }
+
+  none
+}
+
+// Given a region that has something similar to `layout`, returns a choice that keeps all of that
+// and cuts off some of the rest. Returns none if there's nothing else in the region.
+pub fn Covered.close_in_on(self, layout: [Int], region: Region) -> Choice? {
+  for from in 0..layout.size {
+    for to in from + 1..layout.size {
+      offset = layout[to] - layout[from]
+      all = region.offset(from, to)
+      lengths = Span { low: max(all.low, offset - @margin), high: min(all.high, offset + @margin) }
+      if lengths != all { return Choice { arc: Arc { from, to }, lengths } }
+    }
+  }
+
+  none
+}
