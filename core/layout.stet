@@ -29,7 +29,9 @@ pub fn fit(points: [Int], measured: Measurements) -> Layout? {
   Layout { points, pairs }
 }
 
-pub fn all_pairs(points: [Int], track: Track) -> List<Pair> {
+fn all_pairs(points: [Int], track: Track) -> List<Pair> {
+  require track.holds(points)
+
   claim has_each_pair_once(result, points, track)
 
   var pairs = List<Pair>()
@@ -69,12 +71,13 @@ fn in_order_of(distances: [Int], pairs: [Pair]) -> List<Pair> {
 
 // Whether the layout pairs the distances and its pairs of points one to one, within the tolerance.
 pub spec fn explains(layout: Layout, distances: [Int], track: Track, tolerance: Int) -> Bool {
-  has_each_pair_once(layout.pairs, layout.points, track)
+  track.holds(layout.points)
+    and has_each_pair_once(layout.pairs, layout.points, track)
     and layout.pairs.size == distances.size
     and every k, pair in layout.pairs { -tolerance <= pair.distance - distances[k] <= tolerance }
 }
 
-pub spec fn has_each_pair_once(pairs: [Pair], points: [Int], track: Track) -> Bool {
+spec fn has_each_pair_once(pairs: [Pair], points: [Int], track: Track) -> Bool {
   (every pair in pairs { is_pair_of(pair, points, track) }) and every j in 0..points.size {
     every i in 0..j { uses_of(pairs, i, j) == 1 }
   }
@@ -86,11 +89,6 @@ spec fn uses_of(pairs: [Pair], first: Int, second: Int) -> Int {
 
 // Whether the pair names two of the points, and holds their real distance.
 spec fn is_pair_of(pair: Pair, points: [Int], track: Track) -> Bool {
-  if not (0 <= pair.first < pair.second < points.size) { return false }
-  ahead = points[pair.second] - points[pair.first]
-  if track is :circle(circumference) and 2 * ahead > circumference {
-    pair.distance == circumference - ahead
-  } else {
-    pair.distance == ahead
-  }
+  0 <= pair.first < pair.second < points.size
+    and pair.distance == track.between(points[pair.first], points[pair.second])
 }

@@ -11,6 +11,16 @@ pub fn Track.distance(self, ahead: Int) -> Int {
   }
 }
 
+// The distance between two positions as the claims define it, apart from the code above.
+pub spec fn Track.between(self, a: Int, b: Int) -> Int {
+  direct = max(a, b) - min(a, b)
+  if self is :circle(circumference) and 2 * direct > circumference {
+    circumference - direct
+  } else {
+    direct
+  }
+}
+
 // Whether the points start at 0, ascend, and go less than once around a circle.
 pub fn Track.holds(self, points: [Int]) -> Bool {
   last = points.last() else return false
