@@ -16,6 +16,10 @@ pub fn measure(points: [Int], track: Track) -> List<Int> {
   distances.sorted()
 }
 
+pub fn never_repeats(points: [Int], track: Track) -> Bool {
+  Set.of(measure(points, track)).size == points.size * (points.size - 1) / 2
+}
+
 // Returns the distances in a random order, each off by up to `noise`.
 pub fn measure_noisily(points: [Int], track: Track, noise: Int, edit rng: Rng) -> List<Int> {
   var distances = measure(points, track)
