@@ -1,4 +1,5 @@
-// Rebuilds points on a line or a circle from the unlabeled distances between them.
+// Rebuilds points on a line or a circle from the unlabeled distances between them, and designs
+// layouts in which no distance repeats.
 
 pub module
 
@@ -7,6 +8,7 @@ import ./core/layout as pairing
 import ./core/measurements { Measurements }
 import ./core/symmetry
 import ./core/track as tracks
+import ./design/design
 import ./search as searches
 
 pub type Track = tracks.Track
@@ -15,6 +17,10 @@ pub type Layout = pairing.Layout
 pub type Pair = pairing.Pair
 pub type Answer = answer.Answer
 pub type Search = searches.Search
+pub type Design = design.Design
+
+// These take about a second.
+pub const default_design_steps = 50_000_000
 
 // Finds the layouts whose pairs of points have these distances, which may be in any order.
 // Each may be off by up to `tolerance`, either way.
@@ -51,4 +57,21 @@ pub fn layouts(distances: [Int], track: Track = :line, tolerance: Int = 0) -> Se
 pub fn shapes(distances: [Int], track: Track = :line, tolerance: Int = 0) -> Search
     fails InvalidInput {
   Search.new(Measurements.new(distances, track, tolerance), :skip)
+}
+
+// Searches for a short line of this many points whose distances are all different. There's always a
+// result, and more steps may make it shorter.
+pub fn design_line(point_count: Int, max_steps: Size = default_design_steps) -> Design
+    fails InvalidInput {
+  claim if succeeds { result.is_valid(point_count) }
+
+  design.on_line(point_count, max_steps)
+}
+
+// Like `design_line`, but searches for a small circle.
+pub fn design_circle(point_count: Int, max_steps: Size = default_design_steps) -> Design
+    fails InvalidInput {
+  claim if succeeds { result.is_valid(point_count) }
+
+  design.on_circle(point_count, max_steps)
 }

@@ -10,6 +10,7 @@ pub type InvalidInput =
   | tolerance_out_of_range(Int)
   | circumference_out_of_range(Int)
   | wrong_distance_count(Int)
+  | point_count_out_of_range(Int)
 
 InvalidInput is Shown {
   fn text(self) -> Text {
@@ -18,6 +19,7 @@ InvalidInput is Shown {
       :tolerance_out_of_range(n) => "the tolerance must be from 0 to 10^18, not {n}"
       :circumference_out_of_range(n) => "the circumference must be from 1 to 10^18, not {n}"
       :wrong_distance_count(n) => "n points have n(n - 1)/2 distances, which is never {n}"
+      :point_count_out_of_range(n) => "a design must have from 1 to 10^9 points, not {n}"
     }
   }
 }
