@@ -25,7 +25,7 @@ pub const default_design_steps = 50_000_000
 // Finds the layouts whose pairs of points have these distances, which may be in any order.
 // Each may be off by up to `tolerance`, either way.
 //
-// A few inputs take exponential time, so set `max_steps` if the call has to end soon.
+// Some inputs take exponential time, so set `max_steps` if the call has to end soon.
 pub fn rebuild(
   distances: [Int],
   track: Track = :line,
@@ -49,6 +49,8 @@ pub fn rebuild(
 // Yields the same layouts as `rebuild`, one at a time and with no limit.
 pub fn layouts(distances: [Int], track: Track = :line, tolerance: Int = 0) -> Search
     fails InvalidInput {
+  claim if succeeds { result.measured.is_exactly(distances, track, tolerance) }
+
   Search.new(Measurements.new(distances, track, tolerance), :keep)
 }
 
@@ -56,6 +58,8 @@ pub fn layouts(distances: [Int], track: Track = :line, tolerance: Int = 0) -> Se
 // offset between two points differs by more than twice the tolerance.
 pub fn shapes(distances: [Int], track: Track = :line, tolerance: Int = 0) -> Search
     fails InvalidInput {
+  claim if succeeds { result.measured.is_exactly(distances, track, tolerance) }
+
   Search.new(Measurements.new(distances, track, tolerance), :skip)
 }
 
@@ -63,7 +67,7 @@ pub fn shapes(distances: [Int], track: Track = :line, tolerance: Int = 0) -> Sea
 // result, and more steps may make it shorter.
 pub fn design_line(point_count: Int, max_steps: Size = default_design_steps) -> Design
     fails InvalidInput {
-  claim if succeeds { result.is_valid(point_count) }
+  claim if succeeds { result.is_valid(point_count) and result.track is :line }
 
   design.on_line(point_count, max_steps)
 }
@@ -71,7 +75,7 @@ pub fn design_line(point_count: Int, max_steps: Size = default_design_steps) -> 
 // Like `design_line`, but searches for a small circle.
 pub fn design_circle(point_count: Int, max_steps: Size = default_design_steps) -> Design
     fails InvalidInput {
-  claim if succeeds { result.is_valid(point_count) }
+  claim if succeeds { result.is_valid(point_count) and result.track is :circle(_) }
 
   design.on_circle(point_count, max_steps)
 }

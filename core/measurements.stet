@@ -50,3 +50,7 @@ pub fn Measurements.new(distances: [Int], track: Track, tolerance: Int) -> Measu
 }
 
 pub fn pair_count(point_count: Int) -> Int { point_count * (point_count - 1) / 2 }
+
+pub spec fn Measurements.is_exactly(self, distances: [Int], track: Track, tolerance: Int) -> Bool {
+  @distances == distances and @track == track and @tolerance == tolerance
+}
