@@ -7,8 +7,16 @@
 
 ## Rules that must always hold
 1. A layout pairs each of my distances, repeats included, with its own pair of points, within the tolerance, and has no pair left over.
-2. No layout that fits is missed, unless I'm told that the search stopped early.
+2. No layout that fits is missed, unless I asked to skip variations or I'm told that the search stopped early.
 3. I never get the same layout twice, even mirrored or rotated.
 4. I'm told that a layout is the only answer only if no other fits.
 5. A designed layout has as many points as I asked for, and no distance in it repeats.
 6. A design is called the shortest only if there is no shorter one.
+
+## Other rules
+- No distances at all describe a single point, so they give the layout `[0]`.
+- A distance that's more than half of a circle, even allowing for the tolerance, isn't invalid input. Nothing fits it.
+- Layouts come in the order that the search finds them, which is the same on every run. They aren't ranked by how closely they fit.
+- If distances could be paired in several ways, the smaller distance gets the closer pair.
+- A design is refused unless it has from 1 to 10^9 points. Memory runs out well before that, since it takes about a byte for each unit of length.
+- A design's `max_steps` doesn't cover constructing the first layout, so even 0 steps gives one.
