@@ -36,11 +36,6 @@ fn all_pairs(points: [Int], track: Track) -> List<Pair> {
 
   var pairs = List<Pair>()
   for second in 0..points.size {
-    invariant every pair in pairs { is_pair_of(pair, points, track) and pair.second < second }
-    invariant every j in 0..second {
-      every i in 0..j { uses_of(pairs, i, j) == 1 }
-    }
-
     for first in 0..second {
       invariant every pair in pairs {
         is_pair_of(pair, points, track) and (pair.second, pair.first) < (second, first)

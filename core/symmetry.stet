@@ -60,8 +60,6 @@ pub proof fn only_one_orientation_is_canonical(a: [Int], b: [Int], track: Track)
   require is_orientation_of(b, a, track)
   claim a == b
 
-  prove mirror_of(mirror_of(a)) == a
-
   if track is :circle(circumference) {
     prove every start in 0..a.size {
       if is_turn_of(b, a, start, circumference) { a == b }

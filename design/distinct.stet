@@ -9,8 +9,6 @@ pub fn has_no_repeats(points: [Int], track: Track) -> Bool {
 
   var is_used = List.filled(points[points.size - 1] + 1, false)
   for second in 0..points.size {
-    invariant is_checked_before(0, second, is_used, points, track)
-
     for first in 0..second {
       invariant is_checked_before(first, second, is_used, points, track)
 
