@@ -1,4 +1,5 @@
 import gaps { Track }
+import random
 import ./model
 
 // Exactly two layouts have these distances.
@@ -8,6 +9,7 @@ expect gaps.rebuild([3, 1, 2]) is :only(layout) and layout.points == [0, 1, 3]
 expect gaps.rebuild([1, 2, 4]) is :no_fit
 expect gaps.rebuild([2, 3, 4], :circle(9)) is :only(layout) and layout.points == [0, 2, 5]
 expect gaps.rebuild(ambiguous) is :several([_, _])
+expect gaps.rebuild([1, 2, 3, 4, 5, 6], :circle(12)) is :several([_, _])
 expect gaps.rebuild([1, 2]) fails :wrong_distance_count(2)
 
 test "a limit on layouts doesn't make one look like the only answer" {
@@ -33,4 +35,25 @@ test "evenly spaced points, whose distances repeat the most, have one layout" {
   points = List.filled_by(60, i => 5 * i)
   expect gaps.rebuild(model.measure(points, track), track, max_steps: 1000) is :only(layout)
     and layout.points == points
+}
+
+test "the answer says how many of the model's layouts there are" (seed: Int, is_circle: Bool) {
+  var rng = random.new(seed)
+  count = rng.between(1, 5)
+  size = rng.between(count, 16)
+  track = if is_circle { Track.circle(size) } else { Track.line }
+  tolerance = rng.between(0, 1)
+  noise = rng.between(0, 1)
+  distances = model.measure_noisily(model.scatter(count, size, edit rng), track, noise, edit rng)
+
+  fitting = model.fitting(count, distances, track, tolerance)
+  match gaps.rebuild(distances, track, tolerance, max_layouts: 4) {
+    :no_fit => expect fitting.is_empty()
+    :only(layout) => expect fitting == [layout.points]
+    :several(all) =>
+      expect 2 <= all.size <= 4 and fitting == all.map(layout => layout.points).sorted()
+    :too_many(first) =>
+      expect first.size == 4 < fitting.size and first.all(layout => fitting.has(layout.points))
+    :unfinished(_) => panic("there's no limit on steps")
+  }
 }

@@ -58,3 +58,9 @@ test "the largest numbers don't overflow" (picks: [Extreme; 12], is_circle: Bool
   track = if is_circle { Track.circle(numbers[10]) } else { Track.line }
   _ = gaps.rebuild(numbers[..10], track, numbers[11], max_steps: 100)
 }
+
+test "a search goes on to its last layout, however many there are" {
+  expect found([10_000], :line, 3000).map(points => points[1])
+    == List.filled_by(6001, i => 7000 + i)
+  expect found([10_000], :circle(30_000), 3000).size == 6001
+}
