@@ -5,7 +5,7 @@ pub module
 
 import ./answer { layouts_in }
 import ./core/layout as pairing
-import ./core/measurements { Measurements }
+import ./core/measurements { Measurements, is_valid_input }
 import ./core/symmetry
 import ./core/track as tracks
 import ./design/design
@@ -33,6 +33,7 @@ pub fn rebuild(
   max_layouts: Size = 100,
   max_steps: Size? = none,
 ) -> Answer fails InvalidInput {
+  claim succeeds == is_valid_input(distances, track, tolerance)
   claim if succeeds {
     every layout in layouts_in(result) {
       pairing.explains(layout, distances, track, tolerance)
@@ -49,6 +50,7 @@ pub fn rebuild(
 // Yields the same layouts as `rebuild`, one at a time and with no limit.
 pub fn layouts(distances: [Int], track: Track = :line, tolerance: Int = 0) -> Search
     fails InvalidInput {
+  claim succeeds == is_valid_input(distances, track, tolerance)
   claim if succeeds { result.measured.is_exactly(distances, track, tolerance) }
 
   Search.new(Measurements.new(distances, track, tolerance), :keep)
@@ -58,6 +60,7 @@ pub fn layouts(distances: [Int], track: Track = :line, tolerance: Int = 0) -> Se
 // offset between two points differs by more than twice the tolerance.
 pub fn shapes(distances: [Int], track: Track = :line, tolerance: Int = 0) -> Search
     fails InvalidInput {
+  claim succeeds == is_valid_input(distances, track, tolerance)
   claim if succeeds { result.measured.is_exactly(distances, track, tolerance) }
 
   Search.new(Measurements.new(distances, track, tolerance), :skip)
@@ -67,6 +70,7 @@ pub fn shapes(distances: [Int], track: Track = :line, tolerance: Int = 0) -> Sea
 // result, and more steps may make it shorter.
 pub fn design_line(point_count: Int, max_steps: Size = default_design_steps) -> Design
     fails InvalidInput {
+  claim succeeds == (1 <= point_count <= 1_000_000_000)
   claim if succeeds { result.is_valid(point_count) and result.track is :line }
 
   design.on_line(point_count, max_steps)
@@ -75,6 +79,7 @@ pub fn design_line(point_count: Int, max_steps: Size = default_design_steps) -> 
 // Like `design_line`, but searches for a small circle.
 pub fn design_circle(point_count: Int, max_steps: Size = default_design_steps) -> Design
     fails InvalidInput {
+  claim succeeds == (1 <= point_count <= 1_000_000_000)
   claim if succeeds { result.is_valid(point_count) and result.track is :circle(_) }
 
   design.on_circle(point_count, max_steps)

@@ -30,8 +30,13 @@ pub type Measurements {
   pub readonly tolerance: Int,
   pub readonly point_count: Int,
 }
+  claim @point_count >= 1 and is_pair_count(@distances.size, @point_count)
+  claim is_in_range(@distances, @track, @tolerance)
 
 pub fn Measurements.new(distances: [Int], track: Track, tolerance: Int) -> Measurements {
+  claim succeeds == is_valid_input(distances, track, tolerance)
+  claim if succeeds { result.is_exactly(distances, track, tolerance) }
+
   if distances.first_where(distance => not (0 <= distance <= max_length)) is some(distance) {
     fail InvalidInput.distance_out_of_range(distance)
   }
@@ -42,10 +47,16 @@ pub fn Measurements.new(distances: [Int], track: Track, tolerance: Int) -> Measu
   }
 
   point_count = (2 * distances.size).isqrt() + 1
+  prove every count in 1..distances.size + 2 {
+    if is_pair_count(distances.size, count) { count == point_count }
+  }
+
   if pair_count(point_count) != distances.size {
     fail InvalidInput.wrong_distance_count(distances.size)
   }
 
+  prove 1 <= point_count < distances.size + 2
+  prove is_pair_count(distances.size, point_count)
   Measurements { distances, track, tolerance, point_count }
 }
 
@@ -54,3 +65,17 @@ pub fn pair_count(point_count: Int) -> Int { point_count * (point_count - 1) / 2
 pub spec fn Measurements.is_exactly(self, distances: [Int], track: Track, tolerance: Int) -> Bool {
   @distances == distances and @track == track and @tolerance == tolerance
 }
+
+pub spec fn is_valid_input(distances: [Int], track: Track, tolerance: Int) -> Bool {
+  is_in_range(distances, track, tolerance)
+    and any count in 1..distances.size + 2 { is_pair_count(distances.size, count) }
+}
+
+// The limit is written out, so that a change to `max_length` has to be made here too.
+spec fn is_in_range(distances: [Int], track: Track, tolerance: Int) -> Bool {
+  most = 1_000_000_000_000_000_000
+  if track is :circle(circumference) and not (1 <= circumference <= most) { return false }
+  0 <= tolerance <= most and every distance in distances { 0 <= distance <= most }
+}
+
+pub spec fn is_pair_count(pairs: Int, points: Int) -> Bool { 2 * pairs == points * (points - 1) }

@@ -21,6 +21,7 @@ pub fn Design.length(self) -> Int {
 }
 
 pub fn on_line(point_count: Int, max_steps: Size) -> Design {
+  claim succeeds == (1 <= point_count <= 1_000_000_000)
   claim if succeeds { result.is_valid(point_count) and result.track is :line }
 
   perfect = starting_circle(point_count)
@@ -31,6 +32,7 @@ pub fn on_line(point_count: Int, max_steps: Size) -> Design {
 }
 
 pub fn on_circle(point_count: Int, max_steps: Size) -> Design {
+  claim succeeds == (1 <= point_count <= 1_000_000_000)
   claim if succeeds { result.is_valid(point_count) and result.track is :circle(_) }
 
   perfect = starting_circle(point_count)
