@@ -1,17 +1,29 @@
 // A layout's mirror images and rotations are its orientations. Only the one that comes first in
 // dictionary order is reported.
 
+part proofs/symmetry
+
 import ./track { Track }
 
 pub fn canonical(take points: List<Int>, track: Track) -> List<Int> {
   claim comes_first(result, track)
+  claim if track.can_hold(points) { is_orientation_of(result, points, track) }
 
-  while earlier_orientation(points, track) is some(earlier) { points = earlier }
+  spec given = points
+  proof if track.can_hold(given) { is_its_own_orientation(given, track) }
+  while earlier_orientation(points, track) is some(earlier) {
+    invariant if track.can_hold(given) { is_orientation_of(points, given, track) }
+
+    proof if track.can_hold(given) { orientations_compose(earlier, points, given, track) }
+    points = earlier
+  }
+
   points
 }
 
 fn earlier_orientation(points: [Int], track: Track) -> List<Int>? {
   claim (result is none) == comes_first(points, track)
+  claim if result is some(earlier) { is_orientation_of(earlier, points, track) }
 
   :circle(circumference) = track else {
     mirror = mirrored(points)
@@ -69,18 +81,7 @@ pub proof fn only_one_orientation_is_canonical(a: [Int], b: [Int], track: Track)
   }
 }
 
-proof fn turn_is_undone(a: [Int], b: [Int], start: Int, circumference: Int) {
-  require 0 <= start < a.size, a[0] == 0
-  require comes_first(a, :circle(circumference)), comes_first(b, :circle(circumference))
-  claim if is_turn_of(b, a, start, circumference) { a == b }
-
-  rotation = rotation_of(a, start, circumference)
-  back = if start == 0 { 0 } else { a.size - start }
-  prove rotation_of(rotation, back, circumference) == a
-  prove mirror_of(rotation_of(mirror_of(rotation), start, circumference)) == a
-}
-
-spec fn is_orientation_of(other: [Int], points: [Int], track: Track) -> Bool {
+pub spec fn is_orientation_of(other: [Int], points: [Int], track: Track) -> Bool {
   match track {
     :line => other == points or other == mirror_of(points)
     :circle(circumference) => any start in 0..points.size {
@@ -104,12 +105,33 @@ pub spec fn comes_first(points: [Int], track: Track) -> Bool {
   }
 }
 
-spec fn mirror_of(points: [Int]) -> [Int] {
+pub spec fn mirror_of(points: [Int]) -> [Int] {
+  opaque
+
+  claim result.size == points.size
+  claim every i in 0..points.size {
+    result[i] == points[points.size - 1] - points[points.size - 1 - i]
+  }
+
   last = points.last() else return []
   points.reversed().map(at => last - at)
 }
 
-spec fn rotation_of(points: [Int], start: Int, circumference: Int) -> [Int] {
+pub spec fn rotation_of(points: [Int], start: Int, circumference: Int) -> [Int] {
+  opaque
+
+  claim result.size == points.size
+  claim if 0 <= start < points.size {
+    every i in 0..points.size {
+      result[i] + points[start]
+        == if start + i < points.size {
+          points[start + i]
+        } else {
+          points[start + i - points.size] + circumference
+        }
+    }
+  }
+
   origin = points.get(start) else return points
   (points[start..] + points[..start].map(at => at + circumference)).map(at => at - origin)
 }

@@ -23,9 +23,25 @@ pub spec fn Track.between(self, a: Int, b: Int) -> Int {
 
 // Whether the points start at 0, ascend, and go less than once around a circle.
 pub fn Track.holds(self, points: [Int]) -> Bool {
+  claim result == @can_hold(points)
+
   last = points.last() else return false
   if self is :circle(circumference) and last >= circumference { return false }
   points[0] == 0 and every i in 1..points.size { points[i - 1] < points[i] }
+}
+
+// The same, as the claims define it.
+pub spec fn Track.can_hold(self, points: [Int]) -> Bool {
+  points.size > 0
+    and points[0] == 0
+    and ascends(points)
+    and (if self is :circle(circumference) { points[points.size - 1] < circumference })
+}
+
+pub spec fn ascends(points: [Int]) -> Bool {
+  every j in 0..points.size {
+    every i in 0..j { points[i] < points[j] }
+  }
 }
 
 expect Track.line.distance(7) == 7
