@@ -1,6 +1,9 @@
 // Decides whether some points fit the measurements, and says which pair gave which distance. Every
 // layout that a caller gets is made here, whichever search proposed its points.
 
+part proofs/layout
+
+import ./distances { adding_a_point, distances_from, distances_of, fits, is_within, pairs_at }
 import ./measurements { Measurements }
 import ./track { Track }
 
@@ -66,7 +69,7 @@ fn in_order_of(distances: [Int], pairs: [Pair]) -> List<Pair> {
 
 // Whether the layout pairs the distances and its pairs of points one to one, within the tolerance.
 pub spec fn explains(layout: Layout, distances: [Int], track: Track, tolerance: Int) -> Bool {
-  track.holds(layout.points)
+  track.can_hold(layout.points)
     and has_each_pair_once(layout.pairs, layout.points, track)
     and layout.pairs.size == distances.size
     and every k, pair in layout.pairs { -tolerance <= pair.distance - distances[k] <= tolerance }
