@@ -16,6 +16,11 @@ pub spec fn fits(points: [Int], measured: Measurements) -> Bool {
   }
 }
 
+// The same, where there's no tolerance.
+pub spec fn has_exactly(points: [Int], distances: [Int], track: Track) -> Bool {
+  track.can_hold(points) and is_permutation(distances_of(points, track), distances)
+}
+
 pub spec fn is_within(actual: [Int], given: [Int], tolerance: Int) -> Bool {
   actual.size == given.size
     and every k in 0..given.size { -tolerance <= actual[k] - given[k] <= tolerance }

@@ -2,7 +2,9 @@
 
 part proofs/partial
 
-import ../core/distances { adding_a_point, distances_from, distances_of, is_part_of, pairs_at }
+import ../core/distances {
+  adding_a_point, distances_from, distances_of, has_exactly, is_part_of, pairs_at,
+}
 import ../core/distances { missing_pair_has_point, missing_point_has_pair, part_has_fewer_pairs }
 import ../core/measurements { Measurements }
 import ../core/track { Track, ascends }
@@ -143,9 +145,8 @@ fn give_back(edit unexplained: Tallies, position: Int, points: [Int], track: Tra
   }
 }
 
-// Whether the layout has exactly the given distances.
 pub spec fn Partial.is_solved_by(self, layout: [Int]) -> Bool {
-  @track.can_hold(layout) and is_permutation(distances_of(layout, @track), @given)
+  has_exactly(layout, @given, @track)
 }
 
 pub spec fn Partial.can_become(self, layout: [Int]) -> Bool {
