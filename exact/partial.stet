@@ -53,6 +53,32 @@ pub fn Partial.place(edit self, position: Int) -> Bool {
   true
 }
 
+// Adds the points in turn, and returns false at the first that can't be placed.
+pub fn Partial.place_all(edit self, positions: [Int]) -> Bool {
+  claim if result { @points == old @points + positions }
+  claim every layout: List<Int> {
+    if @is_solved_by(layout) and is_part_of(old @points + positions, layout) { result }
+  }
+
+  spec placed = @points
+  for i, position in positions {
+    invariant @points == placed + positions[..i]
+
+    prove every layout: List<Int> {
+      if @is_solved_by(layout) and is_part_of(placed + positions, layout) {
+        @can_become(layout) and is_missing(position, @points, layout)
+      }
+    } by {
+      prove (placed + positions)[..@points.size] == @points
+      prove (placed + positions)[@points.size] == position
+    }
+
+    if not @place(position) { return false }
+  }
+
+  true
+}
+
 // Whether each distance from `position` to a placed point is unexplained. Placing it can still
 // fail, if it needs one of them twice.
 pub fn Partial.allows(self, position: Int) -> Bool {
