@@ -3,17 +3,42 @@
 // those. This is known as bounds consistency for "all different", and such a run as a Hall
 // interval.
 
+part proofs/ranks
+
 import ./region { Span }
 
 // Shrinks each span to the ranks that it can have when every span gets a different rank below
 // `spans.size`. Returns false if they can't.
 pub fn narrow_ranks(edit spans: [Span]) -> Bool {
+  claim spans.size == old spans.size
+  claim every ranks: List<Int> {
+    if is_assignment(ranks, old spans) { result and is_assignment(ranks, spans) }
+  }
+
   last = spans.size - 1
 
   // The second pass sees the ranks in reverse, and so lowers the high ends.
-  for _ in 0..2 {
-    if not raise_low_ends(edit spans) { return false }
+  for pass in 0..2 {
+    invariant every ranks: List<Int> {
+      if is_assignment(ranks, old spans) { is_assignment(as_seen(ranks, pass), spans) }
+    }
+
+    spec before = spans
+    is_possible = raise_low_ends(edit spans)
+    prove every ranks: List<Int> {
+      if is_assignment(as_seen(ranks, pass), before) {
+        is_possible and is_assignment(as_seen(ranks, pass), spans)
+      }
+    }
+
+    if not is_possible { return false }
+    spec raised = spans
     for edit span in spans { span = Span { low: last - span.high, high: last - span.low } }
+    prove every ranks: List<Int> {
+      if is_assignment(as_seen(ranks, pass), raised) {
+        is_assignment(as_seen(ranks, pass + 1), spans)
+      }
+    }
   }
 
   true
@@ -21,20 +46,59 @@ pub fn narrow_ranks(edit spans: [Span]) -> Bool {
 
 // Gives each span the first rank that's free, starting with the spans that end soonest.
 fn raise_low_ends(edit spans: [Span]) -> Bool {
+  claim every ranks: List<Int> {
+    if is_assignment(ranks, old spans) { result and is_assignment(ranks, spans) }
+  }
+
+  spec given = spans
   var order = List.filled_by(spans.size, i => i)
   order.sort_by_int(i => spans[i].high)
+  prove is_by_high_end(order, given)
   var free = RankSet.up_to(spans.size), unreserved = RankSet.up_to(spans.size)
 
   // For each free rank, this is where the run of taken ranks just before it starts.
   var run_starts = List.filled_by(spans.size + 1, rank => rank)
-  for i in order {
+  spec var turns = range_list(0, spans.size + 1)
+  for turn, i in order {
+    invariant run_starts.size == given.size + 1 and turns.size == given.size + 1
+    invariant every later in turn..order.size { spans[order[later]] == given[order[later]] }
+    invariant every rank in 0..given.size + 1 {
+      if free.has(rank) { is_run(run_starts[rank], rank, free) }
+    }
+
+    invariant were_taken(free, turns, turn, order, given)
+    invariant every ranks: List<Int> {
+      if is_assignment(ranks, given) {
+        is_assignment(ranks, spans)
+          and every later in turn..order.size { unreserved.has(ranks[order[later]]) }
+      }
+    }
+
     edit span = spans[i]
     taken = free.first_from(span.low)
+    prove every ranks: List<Int> {
+      if is_assignment(ranks, given) { taken <= span.high }
+    } by {
+      run_is_full(run_starts[taken], taken, free, turns, turn, order, given, ranks)
+    }
+
     if taken > span.high { return false }
     span.low = unreserved.first_from(span.low)
     free.remove_range(taken, taken)
     next_free = free.first_from(taken)
     run_starts[next_free] = run_starts[taken]
+    spec turns = turns.with_item_at(taken, turn)
+    prove were_taken(free, turns, turn + 1, order, given)
+    prove is_run(run_starts[next_free], next_free, free)
+    prove every ranks: List<Int> {
+      if is_assignment(ranks, given) and next_free > span.high {
+        every later in turn + 1..order.size {
+          not (run_starts[next_free] <= ranks[order[later]] < next_free)
+        }
+      }
+    } by {
+      run_is_full(run_starts[next_free], next_free, free, turns, turn + 1, order, given, ranks)
+    }
 
     // None of the spans in this run can leave it, so it's reserved for them.
     if next_free > span.high { unreserved.remove_range(run_starts[next_free], span.high) }
@@ -45,13 +109,27 @@ fn raise_low_ends(edit spans: [Span]) -> Bool {
 
 // A rank that's in the set links to itself, and one that was removed links to a later one.
 type RankSet { links: List<Int> }
+  claim every rank, link in @links {
+    link >= rank and every skipped in rank..link { not @has(skipped) }
+  }
 
 // `last` must never be removed, so that every search ends.
-fn RankSet.up_to(last: Int) -> RankSet { RankSet { links: List.filled_by(last + 1, rank => rank) } }
+fn RankSet.up_to(last: Int) -> RankSet {
+  claim every rank: Int { result.has(rank) == (0 <= rank <= last) }
+
+  RankSet { links: List.filled_by(last + 1, rank => rank) }
+}
 
 fn RankSet.first_from(edit self, start: Int) -> Int {
+  claim every rank: Int { @has(rank) == (old self).has(rank) }
+  claim 0 <= start <= result and @has(result) and every rank in start..result { not @has(rank) }
+
   var rank = start
   while @links[rank] != rank {
+    invariant @links.size == old @links.size and (rank == start or 0 <= start < rank)
+    invariant every other: Int { @has(other) == (old self).has(other) }
+    invariant every skipped in start..rank { not @has(skipped) }
+
     @links[rank] = @links[@links[rank]]
     rank = @links[rank]
   }
@@ -60,9 +138,27 @@ fn RankSet.first_from(edit self, start: Int) -> Int {
 }
 
 fn RankSet.remove_range(edit self, first: Int, last: Int) {
+  claim every rank: Int {
+    @has(rank) == ((old self).has(rank) and not (first <= rank <= last))
+  }
+
   var rank = @first_from(first)
   while rank <= last {
+    invariant first <= rank and @has(rank)
+    invariant every other: Int {
+      @has(other) == ((old self).has(other) and not (first <= other < rank and other <= last))
+    }
+
     @links[rank] = rank + 1
     rank = @first_from(rank)
   }
+}
+
+spec fn RankSet.has(self, rank: Int) -> Bool { @links.get(rank) == rank }
+
+// Whether `ranks` gives each span a different rank inside it.
+pub spec fn is_assignment(ranks: [Int], spans: [Span]) -> Bool {
+  ranks.size == spans.size
+    and ranks.all_distinct(rank => rank)
+    and every i, rank in ranks { 0 <= rank < ranks.size and spans[i].has(rank) }
 }

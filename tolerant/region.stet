@@ -6,6 +6,8 @@ pub data Span { low: Int, high: Int }
 
 pub fn Span.width(self) -> Int { @high - @low }
 
+pub spec fn Span.has(self, value: Int) -> Bool { @low <= value <= @high }
+
 pub fn Span.shifted(self, amount: Int) -> Span { Span { low: @low + amount, high: @high + amount } }
 
 // `most[from * point_count + to]` is the most that point `to` can be ahead of point `from`.
