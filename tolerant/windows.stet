@@ -1,17 +1,33 @@
 // Each distance allows a window of lengths, and each arc between two points needs a window of its
 // own. On a circle a pair has two arcs, one each way around, so a distance has two windows.
 
+part proofs/windows
+
+import ../core/distances { adding_a_point, distances_from, distances_of, fits, is_within }
+import ../core/distances { fitting_points_are_on_track, missing_point_has_pair }
 import ../core/measurements { Measurements }
-import ./ranks { narrow_ranks }
+import ../core/track { Track, ascends }
+import ./ranks { is_assignment, narrow_ranks }
 import ./region { Region, Span }
 
 // The way forward from one point to another. Its length is their offset plus `wrap`, which is the
 // circumference if it passes 0 on a circle.
 pub data Arc { from: Int, to: Int, wrap: Int = 0 }
 
-pub fn Arc.lengths(self, region: Region) -> Span { region.offset(@from, @to).shifted(@wrap) }
+pub fn Arc.lengths(self, region: Region) -> Span {
+  claim every layout: List<Int> {
+    if region.has(layout) { result.has(@length_in(layout)) }
+  }
+
+  region.offset(@from, @to).shifted(@wrap)
+}
 
 pub fn Arc.limit(self, edit region: Region, lengths: Span) -> ignorable Bool {
+  claim region.point_count == old region.point_count
+  claim every layout: List<Int> {
+    if (old region).has(layout) and lengths.has(@length_in(layout)) { region.has(layout) }
+  }
+
   region.limit(@from, @to, lengths.shifted(-@wrap))
 }
 
@@ -22,32 +38,116 @@ pub data Choice { arc: Arc, lengths: Span }
 pub type Windows { pub readonly arcs: List<Arc>, pub readonly spans: List<Span> }
 
 pub fn Windows.new(measured: Measurements) -> Windows {
-  var arcs = List<Arc>()
-  for to in 0..measured.point_count {
-    for from in 0..to { arcs.push(Arc { from, to }) }
+  claim every layout: List<Int> {
+    if fits(layout, measured) { result.admit(layout) }
   }
 
+  arcs = forward_arcs(measured.point_count)
   tolerance = measured.tolerance
-  spans = measured.distances.sorted()
-    .map(given => Span { low: given - tolerance, high: given + tolerance })
+  ascending = measured.distances.sorted()
+  spans = ascending.map(given => Span { low: given - tolerance, high: given + tolerance })
+  prove every layout: List<Int> {
+    if fits(layout, measured) {
+      measured.track.can_hold(layout)
+        and lengths_of(arcs, layout) == distances_of(layout, :line)
+        and have_windows(distances_of(layout, measured.track), spans)
+    }
+  } by {
+    fitting_points_are_on_track(layout, measured)
+    distances_have_windows(layout, measured, ascending, spans)
+  }
+
   :circle(circumference) = measured.track else return Windows { arcs, spans }
 
   short = spans.map(span => Span { ..span, high: min(span.high, circumference / 2) })
   long = short.reversed()
     .map(span => Span { low: circumference - span.high, high: circumference - span.low })
   wrapped = arcs.map(arc => Arc { from: arc.to, to: arc.from, wrap: circumference })
-  Windows { arcs: arcs + wrapped, spans: short + long }
+  spec forward = arcs
+  windows = Windows { arcs: arcs + wrapped, spans: short + long }
+  prove every layout: List<Int> {
+    if fits(layout, measured) { windows.admit(layout) }
+  } by {
+    prove lengths_of(windows.arcs, layout) == both_ways(lengths_of(forward, layout), circumference)
+    arcs_have_windows(layout, spans, windows.spans, circumference)
+  }
+
+  windows
+}
+
+fn forward_arcs(point_count: Int) -> List<Arc> {
+  claim every arc in result { arc.wrap == 0 }
+  claim every layout: List<Int> {
+    if layout.size == point_count and ascends(layout) {
+      lengths_of(result, layout) == distances_of(layout, :line)
+    }
+  }
+
+  var arcs = List<Arc>()
+  for to in 0..point_count {
+    invariant every layout: List<Int> {
+      if layout.size == point_count and ascends(layout) {
+        lengths_of(arcs, layout) == distances_of(layout[..to], :line)
+      }
+    }
+
+    spec earlier = arcs
+    for from in 0..to {
+      invariant arcs.size == earlier.size + from and earlier.is_prefix_of(arcs)
+      invariant every i in 0..from { arcs[earlier.size + i] == Arc { from: i, to } }
+
+      arcs.push(Arc { from, to })
+    }
+
+    prove every layout: List<Int> {
+      if layout.size == point_count and ascends(layout) {
+        lengths_of(arcs, layout) == distances_of(layout[..to + 1], :line)
+      }
+    } by {
+      prove layout[..to + 1] == layout[..to] + [layout[to]]
+      adding_a_point(layout[..to], layout[to], :line)
+      prove lengths_of(arcs, layout)
+        == lengths_of(earlier, layout) + distances_from(layout[to], layout[..to], :line)
+    }
+  }
+
+  arcs
 }
 
 // Shrinks a region, and keeps every layout in it that fits. Returns false if it finds that none do.
 pub fn Windows.narrow(self, edit region: Region) -> Bool {
+  claim region.point_count == old region.point_count
+  claim every layout: List<Int> {
+    if @admit(layout) and (old region).has(layout) { result and region.has(layout) }
+  }
+
   loop {
+    invariant every layout: List<Int> {
+      if @admit(layout) and (old region).has(layout) { region.has(layout) }
+    }
+
     if not region.tighten() { return false }
     var ranks = @arcs.map(arc => @overlapping(arc.lengths(region)))
+    prove every layout: List<Int> {
+      every taken: List<Int> {
+        if region.has(layout) and is_placing(taken, lengths_of(@arcs, layout), @spans) {
+          is_assignment(taken, ranks)
+        }
+      }
+    }
+
     if not narrow_ranks(edit ranks) { return false }
 
     var changed = false
     for i, arc in @arcs {
+      invariant every layout: List<Int> {
+        if @admit(layout) and (old region).has(layout) {
+          region.has(layout) and any taken: List<Int> {
+            is_placing(taken, lengths_of(@arcs, layout), @spans) and is_assignment(taken, ranks)
+          }
+        }
+      }
+
       lengths = Span { low: @spans[ranks[i].low].low, high: @spans[ranks[i].high].high }
       if arc.limit(edit region, lengths) { changed = true }
     }
@@ -58,6 +158,12 @@ pub fn Windows.narrow(self, edit region: Region) -> Bool {
 
 // Returns the ranks of the windows that hold any of these lengths.
 fn Windows.overlapping(self, lengths: Span) -> Span {
+  claim if is_ascending(@spans) {
+    every rank, window in @spans {
+      if window.high >= lengths.low and window.low <= lengths.high { result.has(rank) }
+    }
+  }
+
   Span {
     low: @spans.partition_point(window => window.high < lengths.low),
     high: @spans.partition_point(window => window.low <= lengths.high) - 1,
@@ -88,4 +194,13 @@ pub fn Windows.repair(self, points: [Int], region: Region) -> Choice? {
   }
 
   none
+}
+
+// Whether each of the layout's arcs can have a window of its own.
+pub spec fn Windows.admit(self, layout: [Int]) -> Bool {
+  have_windows(lengths_of(@arcs, layout), @spans)
+}
+
+pub spec fn Arc.length_in(self, layout: [Int]) -> Int {
+  (layout.get(@to) else 0) - (layout.get(@from) else 0) + @wrap
 }
