@@ -13,8 +13,12 @@ pub fn Covered.new(track: Track, margin: Int) -> Covered { Covered { track, marg
 
 pub fn Covered.add(edit self, points: [Int]) { @layouts.append(orientations(points, @track)) }
 
+pub spec fn Covered.is_empty(self) -> Bool { @layouts.is_empty() }
+
 // Returns a covered layout that these points are similar to, in the same orientation as they are.
 pub fn Covered.similar_to(self, points: [Int]) -> List<Int>? {
+  claim if @is_empty() { result is none }
+
   for layout in @layouts {
     var least = 0, most = 0
     for i, position in points {

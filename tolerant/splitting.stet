@@ -4,11 +4,17 @@
 // places a point in a whole span of positions at once. It splits regions of layouts into parts that
 // don't overlap, and narrows each part, until one holds a single layout or none.
 
+part proofs/splitting
+
+import ../core/distances { fits, fitting_points_are_on_track }
 import ../core/measurements { Measurements }
+import ../core/symmetry { gap_after, index_after, is_its_own_orientation, is_orientation_of }
+import ../core/symmetry { mirror_of, mirror_reverses_gaps, rotation_of, rotation_shifts_gaps }
+import ../core/symmetry { orientation_stays_on_track }
 import ../core/track { Track }
 import ./region { Region, Span }
 import ./similar { Covered }
-import ./windows { Arc, Choice, Windows }
+import ./windows { Arc, Choice, Windows, windows_are_not_empty }
 
 // Whether to yield a layout that is similar to an earlier one.
 pub type Variations = keep | skip
@@ -24,9 +30,22 @@ pub type TolerantSearch {
 
 pub fn TolerantSearch.new(measured: Measurements, variations: Variations) -> TolerantSearch {
   require measured.point_count >= 2
+  claim every layout: List<Int> {
+    if variations is :keep and fits(layout, measured) and is_oriented(layout, measured.track) {
+      result.has_left(layout)
+    }
+  }
 
   (track, tolerance) = (measured.track, measured.tolerance)
   windows = Windows.new(measured)
+  prove every layout: List<Int> {
+    if fits(layout, measured) {
+      measured.track.can_hold(layout) and layout.size == measured.point_count
+    }
+  } by {
+    fitting_points_are_on_track(layout, measured)
+  }
+
   var regions = List<Region>()
   if first_region(measured, windows) is some(region) { regions.push(region) }
 
@@ -36,6 +55,20 @@ pub fn TolerantSearch.new(measured: Measurements, variations: Variations) -> Tol
 }
 
 fn first_region(measured: Measurements, windows: Windows) -> Region? {
+  claim every layout: List<Int> {
+    if windows.admit(layout) and is_in_reach(layout, measured, windows) {
+      result is some(region) and region.has(layout)
+    }
+  }
+
+  prove every layout: List<Int> {
+    if windows.admit(layout) {
+      every span in windows.spans { span.low <= span.high }
+    }
+  } by {
+    windows_are_not_empty(windows, layout)
+  }
+
   // A window is empty if its distance is too long for the circle.
   if windows.spans.any(window => window.width() < 0) { return none }
   length = match measured.track {
@@ -46,12 +79,28 @@ fn first_region(measured: Measurements, windows: Windows) -> Region? {
   Region.up_to(length, measured.point_count)
 }
 
-pub fn TolerantSearch.is_finished(self) -> Bool { @regions.is_empty() }
+pub fn TolerantSearch.is_finished(self) -> Bool {
+  claim if result {
+    every layout: List<Int> { not @has_left(layout) }
+  }
+
+  @regions.is_empty()
+}
 
 // Narrows one region, and then splits it, drops it or returns a layout from it.
 pub fn TolerantSearch.step(edit self) -> List<Int>? {
+  claim every layout: List<Int> {
+    if (old self).has_left(layout) { @has_left(layout) or result == layout }
+  }
+
+  spec before = self
   var region = try @regions.pop()
   if not @narrow(edit region) { return none }
+  prove every layout: List<Int> {
+    if before.has_left(layout) {
+      @has_left(layout) or @is_seeking(layout) and region.has(layout)
+    }
+  }
 
   center = region.center()
   if @covered.similar_to(center) is some(layout) {
@@ -76,6 +125,10 @@ pub fn TolerantSearch.step(edit self) -> List<Int>? {
 }
 
 fn TolerantSearch.narrow(self, edit region: Region) -> Bool {
+  claim every layout: List<Int> {
+    if @is_seeking(layout) and (old region).has(layout) { result and region.has(layout) }
+  }
+
   orient(edit region, @track)
   if not @windows.narrow(edit region) { return false }
 
@@ -86,14 +139,28 @@ fn TolerantSearch.narrow(self, edit region: Region) -> Bool {
 // Leaves out most mirror images and rotations, and keeps at least one orientation of each layout.
 // Returns whether that changed the region.
 fn orient(edit region: Region, track: Track) -> ignorable Bool {
+  claim every layout: List<Int> {
+    if is_oriented(layout, track) and (old region).has(layout) { region.has(layout) }
+  }
+
   last = region.point_count - 1
   var gaps = List.filled_by(last, from => Arc { from, to: from + 1 })
   :circle(circumference) = track else return keep_in_order(gaps[0], gaps[last - 1], edit region)
 
   // A circle can start with its smallest gap, and go on toward the smaller of that gap's neighbors.
   gaps.push(Arc { from: last, to: 0, wrap: circumference })
+  prove every layout: List<Int> {
+    if region.has(layout) {
+      every i, gap in gaps { gap.length_in(layout) == gap_after(i, layout, circumference) }
+    }
+  }
+
   var changed = keep_in_order(gaps[1], gaps[last], edit region)
   for gap in gaps[1..] {
+    invariant every layout: List<Int> {
+      if is_oriented(layout, track) and (old region).has(layout) { region.has(layout) }
+    }
+
     if keep_in_order(gaps[0], gap, edit region) { changed = true }
   }
 
@@ -101,6 +168,12 @@ fn orient(edit region: Region, track: Track) -> ignorable Bool {
 }
 
 fn keep_in_order(shorter: Arc, longer: Arc, edit region: Region) -> Bool {
+  claim every layout: List<Int> {
+    if shorter.length_in(layout) <= longer.length_in(layout) and (old region).has(layout) {
+      region.has(layout)
+    }
+  }
+
   lengths = Span { low: shorter.lengths(region).low, high: longer.lengths(region).high }
   changed_shorter = shorter.limit(edit region, lengths)
   longer.limit(edit region, lengths) or changed_shorter
@@ -129,7 +202,11 @@ fn TolerantSearch.placement(self, region: Region) -> Choice? {
 
 // Chooses the position in `points` for the first point that can still move.
 fn pin(points: [Int], region: Region) -> Choice? {
+  claim if result is none and points.size >= region.point_count { region.is_rigid() }
+
   for to, position in points {
+    invariant every earlier in 0..to { region.room_for(earlier) <= 0 }
+
     if region.offset(0, to).width() > 0 {
       return Choice { arc: Arc { from: 0, to }, lengths: Span { low: position, high: position } }
     }
@@ -140,13 +217,49 @@ fn pin(points: [Int], region: Region) -> Choice? {
 
 // Queues the parts of a region, so that the chosen one is searched first.
 fn TolerantSearch.split(edit self, region: Region, choice: Choice) {
+  claim every layout: List<Int> {
+    if (old self).has_left(layout) or (old self).is_seeking(layout) and region.has(layout) {
+      @has_left(layout)
+    }
+  }
+
   all = choice.arc.lengths(region)
   longer = Span { ..all, low: choice.lengths.high + 1 }
   shorter = Span { ..all, high: choice.lengths.low - 1 }
-  for lengths in [longer, shorter, choice.lengths] {
+  parts = [longer, shorter, choice.lengths]
+  for done, lengths in parts {
+    invariant identical(self, TolerantSearch { ..old self, regions: @regions })
+    invariant (old @regions).is_prefix_of(@regions)
+    invariant every layout: List<Int> {
+      if region.has(layout) and parts[..done].any(part => part.has(choice.arc.length_in(layout))) {
+        any part in @regions { part.has(layout) }
+      }
+    }
+
     if lengths.width() < 0 { continue }
     var part = region
     choice.arc.limit(edit part, lengths)
     @regions.push(part)
   }
+
+  prove every layout: List<Int> {
+    length = choice.arc.length_in(layout)
+    if region.has(layout) {
+      parts[0].has(length) or parts[1].has(length) or parts[2].has(length)
+    }
+  }
+}
+
+// Whether the layout is a solution that the search is still to come to.
+pub spec fn TolerantSearch.has_left(self, layout: [Int]) -> Bool {
+  @is_seeking(layout) and any region in @regions { region.has(layout) }
+}
+
+// Whether the layout is turned in a way that `orient` keeps.
+pub spec fn is_oriented(layout: [Int], track: Track) -> Bool {
+  last = layout.size - 1
+  if last < 1 { return false }
+  :circle(around) = track else return layout[1] - layout[0] <= layout[last] - layout[last - 1]
+  gap_after(1, layout, around) <= gap_after(last, layout, around)
+    and every i in 0..layout.size { gap_after(0, layout, around) <= gap_after(i, layout, around) }
 }

@@ -57,6 +57,14 @@ pub fn Windows.new(measured: Measurements) -> Windows {
     distances_have_windows(layout, measured, ascending, spans)
   }
 
+  prove every layout: List<Int> {
+    if fits(layout, measured) and measured.track is :line and spans.last() is some(longest) {
+      every point in layout { point <= longest.high }
+    }
+  } by {
+    line_ends_in_last_window(layout, spans)
+  }
+
   :circle(circumference) = measured.track else return Windows { arcs, spans }
 
   short = spans.map(span => Span { ..span, high: min(span.high, circumference / 2) })

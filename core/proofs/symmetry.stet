@@ -72,6 +72,25 @@ proof fn mirror_reverses_rotation(points: [Int], start: Int, circumference: Int)
   )
 }
 
+pub proof fn rotation_shifts_gaps(points: [Int], start: Int, circumference: Int) {
+  require 0 <= start < points.size
+  claim every i in 0..points.size {
+    gap_after(i, rotation_of(points, start, circumference), circumference)
+      == gap_after(index_after(start, i, points.size), points, circumference)
+  }
+}
+
+// The gap that closes the circle stays last.
+pub proof fn mirror_reverses_gaps(points: [Int], circumference: Int) {
+  claim every i in 0..points.size {
+    gap_after(i, mirror_of(points), circumference) == gap_after(
+      index_after(points.size - 1 - i, points.size - 1, points.size),
+      points,
+      circumference,
+    )
+  }
+}
+
 proof fn mirror_is_undone(points: [Int]) {
   require points.size > 0, points[0] == 0
   claim mirror_of(mirror_of(points)) == points
@@ -88,6 +107,12 @@ proof fn turn_is_undone(a: [Int], b: [Int], start: Int, circumference: Int) {
   prove mirror_of(rotation_of(mirror_of(rotation), start, circumference)) == a
 }
 
-spec fn index_after(index: Int, steps: Int, size: Int) -> Int {
+// The room between a point on a circle and the next one.
+pub spec fn gap_after(index: Int, points: [Int], circumference: Int) -> Int {
+  position = points.get(index) else return 0
+  (points.get(index + 1) else points[0] + circumference) - position
+}
+
+pub spec fn index_after(index: Int, steps: Int, size: Int) -> Int {
   if index + steps < size { index + steps } else { index + steps - size }
 }

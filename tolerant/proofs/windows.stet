@@ -110,6 +110,19 @@ proof fn every_window_is_used(lengths: [Int], spans: [Span]) {
   }
 }
 
+proof fn line_ends_in_last_window(layout: [Int], spans: [Span]) {
+  require Track.line.can_hold(layout),
+    spans.size > 0,
+    have_windows(distances_of(layout, :line), spans)
+  claim every point in layout { point <= spans[spans.size - 1].high }
+
+  length = layout[layout.size - 1]
+  prove layout.size >= 2
+  missing_point_has_pair([], layout, length, layout[0], :line)
+  count_of_positive(distances_of(layout, :line), length)
+  prove length <= spans[spans.size - 1].high
+}
+
 spec fn both_ways(lengths: [Int], circumference: Int) -> [Int] {
   lengths + lengths.map(length => circumference - length)
 }
