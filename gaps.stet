@@ -52,6 +52,7 @@ pub fn layouts(distances: [Int], track: Track = :line, tolerance: Int = 0) -> Se
     fails InvalidInput {
   claim succeeds == is_valid_input(distances, track, tolerance)
   claim if succeeds { result.measured.is_exactly(distances, track, tolerance) }
+  claim if succeeds { result.reported.is_empty() and result.variations is :keep }
 
   Search.new(Measurements.new(distances, track, tolerance), :keep)
 }

@@ -1,24 +1,44 @@
 // Runs the search that suits the measurements, and keeps one orientation of each layout that fits.
 
-import ./core/layout { Layout, explains, fit }
+part proofs/search
+
+import ./core/distances {
+  exact_fit, fits, fitting_points_are_on_track, has_exactly, orientation_fits,
+}
+import ./core/layout { Layout, explaining_layout_fits, explains, fit }
 import ./core/measurements { Measurements }
-import ./core/symmetry { canonical, comes_first }
-import ./exact/circle { CircleSearch }
+import ./core/symmetry { canonical, comes_first, is_its_own_orientation, is_orientation_of }
+import ./core/symmetry { orientation_stays_on_track, orientations_compose }
+import ./core/track { Track }
+import ./exact/circle { CircleSearch, is_anchored, some_rotation_is_anchored }
 import ./exact/line { LineSearch }
-import ./tolerant/splitting { TolerantSearch, Variations }
+import ./tolerant/splitting { TolerantSearch, Variations, is_oriented, some_orientation_is_kept }
 
 type Method = line(LineSearch) | circle(CircleSearch) | tolerant(TolerantSearch)
 
 // An iterator over the layouts that fit. It works only when it's asked for the next one.
 pub type Search {
   internal readonly measured: Measurements,
+  internal readonly variations: ProofOnly<Variations>,
   method: Method,
 
   // A method may reach a layout in several orientations, so this remembers those already yielded.
   internal readonly reported: Set<List<Int>> = Set(),
 }
+  // Each layout that fits has been reported or is still to come, in some orientation.
+  claim if @variations is :keep {
+    every layout: Layout {
+      if is_solution(layout, @measured) {
+        has_orientation_of(@reported.keys(), layout.points, @measured.track)
+          or @method.has_orientation_left(layout.points, @measured.track)
+      }
+    }
+  }
 
 internal fn Search.new(take measured: Measurements, variations: Variations) -> Search {
+  claim identical(result.measured, measured) and result.variations == variations
+  claim result.reported.is_empty()
+
   method = match measured.track {
     _ if measured.tolerance > 0 and measured.point_count > 1 =>
       Method.tolerant(TolerantSearch.new(measured, variations))
@@ -26,11 +46,22 @@ internal fn Search.new(take measured: Measurements, variations: Variations) -> S
     :circle(circumference) => Method.circle(CircleSearch.new(measured, circumference))
   }
 
-  Search { measured, method }
+  prove every layout: Layout {
+    if variations is :keep and is_solution(layout, measured) {
+      method.has_orientation_left(layout.points, measured.track)
+    }
+  } by {
+    explaining_layout_fits(layout, measured)
+    some_orientation_is_sought(layout.points, measured)
+  }
+
+  Search { measured, variations: proof_only(variations), method }
 }
 
 // Whether there's nothing left to try. Until then, there may be more layouts.
 pub fn Search.is_finished(self) -> Bool {
+  claim if result and @variations is :keep { misses_nothing(@reported.keys(), @measured) }
+
   match @method {
     :line(search) => search.is_finished()
     :circle(search) => search.is_finished()
@@ -43,12 +74,28 @@ pub fn Search.is_finished(self) -> Bool {
 pub fn Search.step(edit self) -> Layout? {
   claim reports_only(result, old self, self)
 
-  points = canonical(try @method.step(), @measured.track)
+  spec track = @measured.track
+  proposed = try @method.step()
+  spec given = proposed
+  points = canonical(proposed, @measured.track)
+  prove every layout: Layout {
+    if is_solution(layout, @measured) and is_orientation_of(given, layout.points, track) {
+      is_orientation_of(points, layout.points, track)
+    }
+  } by {
+    orientation_stays_on_track(given, layout.points, track)
+    orientations_compose(points, given, layout.points, track)
+  }
+
   if not @reported.add(points) { return none }
   fit(points, @measured) else panic("a method proposes only points that fit")
 }
 
 fn Method.step(edit self) -> List<Int>? {
+  claim every points: List<Int> {
+    if (old self).has_left(points) { @has_left(points) or result == points }
+  }
+
   match edit self {
     :line(search) => search.step()
     :circle(search) => search.step()
@@ -60,6 +107,7 @@ pub Search is Iterator {
   fn next(edit self) -> Layout? {
     claim reports_only(result, old self, self)
     claim if result is none { @is_finished() }
+    claim if result is none and @variations is :keep { misses_nothing(@reported.keys(), @measured) }
 
     while not @is_finished() {
       if @step() is some(layout) { return layout }
@@ -72,6 +120,7 @@ pub Search is Iterator {
 // Whether all that was reported between two states is `found`, which is valid and new.
 pub spec fn reports_only(found: Layout?, before: Search, after: Search) -> Bool {
   if not identical(after.measured, before.measured) { return false }
+  if after.variations != before.variations { return false }
   layout = found else return after.reported.keys() == before.reported.keys()
   may_report(layout, after.measured)
     and not before.reported.has(layout.points)
@@ -79,6 +128,20 @@ pub spec fn reports_only(found: Layout?, before: Search, after: Search) -> Bool 
 }
 
 pub spec fn may_report(layout: Layout, measured: Measurements) -> Bool {
+  is_solution(layout, measured) and comes_first(layout.points, measured.track)
+}
+
+pub spec fn is_solution(layout: Layout, measured: Measurements) -> Bool {
   explains(layout, measured.distances, measured.track, measured.tolerance)
-    and comes_first(layout.points, measured.track)
+}
+
+// Whether every layout that fits is one of these, or a mirror image or a rotation of one.
+pub spec fn misses_nothing(found: [List<Int>], measured: Measurements) -> Bool {
+  every layout: Layout {
+    if is_solution(layout, measured) { has_orientation_of(found, layout.points, measured.track) }
+  }
+}
+
+spec fn has_orientation_of(found: [List<Int>], points: [Int], track: Track) -> Bool {
+  any other in found { is_orientation_of(other, points, track) }
 }

@@ -219,3 +219,13 @@ pub proof fn fitting_points_are_on_track(points: [Int], measured: Measurements) 
   unfold fits(points, measured)
   prove distances_of(points, measured.track).size == measured.distances.size
 }
+
+pub proof fn exact_fit(points: [Int], measured: Measurements) {
+  require fits(points, measured), measured.tolerance == 0 or measured.point_count == 1
+  claim has_exactly(points, measured.distances, measured.track)
+
+  unfold fits(points, measured)
+  prove every actual: List<Int> {
+    if is_within(actual, measured.distances, measured.tolerance) { actual == measured.distances }
+  }
+}
