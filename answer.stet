@@ -1,7 +1,7 @@
 // Gathers a search's layouts into an answer that says whether there could be others.
 
 import ./core/layout { Layout }
-import ./search { Search, may_report }
+import ./search { Search, may_report, misses_nothing }
 
 pub type Answer =
   // No layout fits.
@@ -33,6 +33,18 @@ internal fn gather(edit search: Search, max_layouts: Size, max_steps: Size?) -> 
     :unfinished(_) => max_steps is not none and not search.is_finished()
   }
 
+  claim if is_complete(result) and old search.variations is :keep {
+    misses_nothing(layouts.map(layout => layout.points), search.measured)
+  }
+
+  claim respects_limits(result, max_layouts, max_steps)
+  claim if result is :too_many(_) {
+    any extra: Layout {
+      may_report(extra, search.measured)
+        and every layout in layouts { layout.points != extra.points }
+    }
+  }
+
   var found = List<Layout>(), steps = 0
   while not search.is_finished() {
     invariant search.reported.keys() == found.map(layout => layout.points)
@@ -56,5 +68,19 @@ pub spec fn layouts_in(answer: Answer) -> [Layout] {
     :no_fit => []
     :only(layout) => [layout]
     :several(layouts) | :too_many(layouts) | :unfinished(layouts) => layouts
+  }
+}
+
+// Whether the answer says that no other layout fits.
+pub spec fn is_complete(answer: Answer) -> Bool { answer is :no_fit | :only(_) | :several(_) }
+
+// Whether the answer is of the right kind for its size, and stops short only at a limit.
+pub spec fn respects_limits(answer: Answer, max_layouts: Int, max_steps: Int?) -> Bool {
+  match answer {
+    :no_fit => true
+    :only(_) => 1 <= max_layouts
+    :several(layouts) => 2 <= layouts.size <= max_layouts
+    :too_many(layouts) => layouts.size == max_layouts
+    :unfinished(layouts) => layouts.size <= max_layouts and max_steps is not none
   }
 }

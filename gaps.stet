@@ -3,7 +3,7 @@
 
 pub module
 
-import ./answer { layouts_in }
+import ./answer { is_complete, layouts_in, respects_limits }
 import ./core/layout as pairing
 import ./core/measurements { Measurements, is_valid_input }
 import ./core/symmetry
@@ -35,16 +35,45 @@ pub fn rebuild(
 ) -> Answer fails InvalidInput {
   claim succeeds == is_valid_input(distances, track, tolerance)
   claim if succeeds {
-    every layout in layouts_in(result) {
-      pairing.explains(layout, distances, track, tolerance)
-        and symmetry.comes_first(layout.points, track)
-    }
+    every layout in layouts_in(result) { is_reportable(layout, distances, track, tolerance) }
   }
 
   claim if succeeds { layouts_in(result).all_distinct(layout => layout.points) }
+  claim if succeeds { respects_limits(result, max_layouts, max_steps) }
+
+  // An answer that looks complete has every layout that fits, in some orientation.
+  claim if succeeds and is_complete(result) {
+    every layout: Layout {
+      if pairing.explains(layout, distances, track, tolerance) {
+        any found in layouts_in(result) {
+          symmetry.is_orientation_of(found.points, layout.points, track)
+        }
+      }
+    }
+  }
+
+  // Nobody is told that there are more layouts unless there are.
+  claim if succeeds and result is :too_many(first) {
+    any extra: Layout {
+      is_reportable(extra, distances, track, tolerance)
+        and every found in first { found.points != extra.points }
+    }
+  }
+
+  // When different layouts fit, none is presented as the only answer.
+  claim if succeeds and are_ambiguous(distances, track, tolerance) { result is not :only(_) }
 
   var search = layouts(distances, track, tolerance)
-  answer.gather(edit search, max_layouts, max_steps)
+  gathered = answer.gather(edit search, max_layouts, max_steps)
+  prove every layout: Layout {
+    if gathered is :only(found) and is_reportable(layout, distances, track, tolerance) {
+      layout.points == found.points
+    }
+  } by {
+    symmetry.only_one_orientation_is_canonical(layout.points, layouts_in(gathered)[0].points, track)
+  }
+
+  gathered
 }
 
 // Yields the same layouts as `rebuild`, one at a time and with no limit.
@@ -84,4 +113,20 @@ pub fn design_circle(point_count: Int, max_steps: Size = default_design_steps) -
   claim if succeeds { result.is_valid(point_count) and result.track is :circle(_) }
 
   design.on_circle(point_count, max_steps)
+}
+
+// Whether the layout fits, and is the first of its orientations.
+spec fn is_reportable(layout: Layout, distances: [Int], track: Track, tolerance: Int) -> Bool {
+  pairing.explains(layout, distances, track, tolerance)
+    and symmetry.comes_first(layout.points, track)
+}
+
+spec fn are_ambiguous(distances: [Int], track: Track, tolerance: Int) -> Bool {
+  any one: Layout {
+    any other: Layout {
+      one.points != other.points
+        and is_reportable(one, distances, track, tolerance)
+        and is_reportable(other, distances, track, tolerance)
+    }
+  }
 }
