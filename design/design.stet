@@ -4,7 +4,7 @@
 import ../core/measurements { InvalidInput, max_length, pair_count }
 import ../core/symmetry { canonical }
 import ../core/track { Track }
-import ./distinct { distances_all_differ, has_no_repeats }
+import ./distinct { has_no_repeats, is_design }
 import ./packing { Budget, OutOfSteps, pack_circle, pack_line }
 import ./singer { PerfectCircle }
 
@@ -98,5 +98,5 @@ fn checked(design: Design, point_count: Int) -> Design {
 }
 
 pub spec fn Design.is_valid(self, point_count: Int) -> Bool {
-  @points.size == point_count and @track.holds(@points) and distances_all_differ(@points, @track)
+  is_design(@points, point_count, @track)
 }

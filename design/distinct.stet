@@ -1,5 +1,10 @@
 // The check that every design has to pass, however it was found.
 
+part proofs/distinct
+
+import ../core/distances { distances_from, distances_of, orientation_keeps_distances }
+import ../core/measurements { is_pair_count }
+import ../core/symmetry { is_orientation_of, orientation_stays_on_track }
 import ../core/track { Track }
 
 pub fn has_no_repeats(points: [Int], track: Track) -> Bool {
@@ -19,6 +24,10 @@ pub fn has_no_repeats(points: [Int], track: Track) -> Bool {
   }
 
   true
+}
+
+pub spec fn is_design(points: [Int], point_count: Int, track: Track) -> Bool {
+  points.size == point_count and track.can_hold(points) and distances_all_differ(points, track)
 }
 
 pub spec fn distances_all_differ(points: [Int], track: Track) -> Bool {
