@@ -102,6 +102,7 @@ pub fn design_line(point_count: Int, max_steps: Size = default_design_steps) -> 
     fails InvalidInput {
   claim succeeds == (1 <= point_count <= 1_000_000_000)
   claim if succeeds { result.is_valid(point_count) and result.track is :line }
+  claim if succeeds and result.is_known_shortest { result.is_shortest() }
 
   design.on_line(point_count, max_steps)
 }
@@ -111,6 +112,7 @@ pub fn design_circle(point_count: Int, max_steps: Size = default_design_steps) -
     fails InvalidInput {
   claim succeeds == (1 <= point_count <= 1_000_000_000)
   claim if succeeds { result.is_valid(point_count) and result.track is :circle(_) }
+  claim if succeeds and result.is_known_shortest { result.is_shortest() }
 
   design.on_circle(point_count, max_steps)
 }

@@ -2,10 +2,10 @@
 // A construction gives a good one at once, and a search shortens it for as long as its steps last.
 
 import ../core/measurements { InvalidInput, max_length, pair_count }
-import ../core/symmetry { canonical }
+import ../core/symmetry { canonical, orientation_stays_on_track }
 import ../core/track { Track }
-import ./distinct { has_no_repeats, is_design }
-import ./packing { Budget, OutOfSteps, pack_circle, pack_line }
+import ./distinct { design_needs_room, has_no_repeats, is_design }
+import ./packing { Budget, OutOfSteps, has_room, pack_circle, pack_line }
 import ./singer { PerfectCircle }
 
 // The points ascend from 0. `is_known_shortest` is true if everything shorter was ruled out, and
@@ -14,6 +14,8 @@ pub data Design { points: List<Int>, track: Track, is_known_shortest: Bool = fal
 
 // Returns the distance between a line's ends, or a circle's circumference.
 pub fn Design.length(self) -> Int {
+  claim result == length_of(self)
+
   match @track {
     :line => @points[@points.size - 1]
     :circle(circumference) => circumference
@@ -23,6 +25,7 @@ pub fn Design.length(self) -> Int {
 pub fn on_line(point_count: Int, max_steps: Size) -> Design {
   claim succeeds == (1 <= point_count <= 1_000_000_000)
   claim if succeeds { result.is_valid(point_count) and result.track is :line }
+  claim if succeeds and result.is_known_shortest { result.is_shortest() }
 
   perfect = starting_circle(point_count)
   var best = Design { points: perfect.shortest_stretch(point_count), track: :line }
@@ -34,6 +37,7 @@ pub fn on_line(point_count: Int, max_steps: Size) -> Design {
 pub fn on_circle(point_count: Int, max_steps: Size) -> Design {
   claim succeeds == (1 <= point_count <= 1_000_000_000)
   claim if succeeds { result.is_valid(point_count) and result.track is :circle(_) }
+  claim if succeeds and result.is_known_shortest { result.is_shortest() }
 
   perfect = starting_circle(point_count)
   track = Track.circle(perfect.circumference)
@@ -53,17 +57,36 @@ fn starting_circle(point_count: Int) -> PerfectCircle {
 }
 
 fn shorten_line(edit best: Design, perfect: PerfectCircle, edit budget: Budget) {
+  proved require best.track is :line
+  claim best.points.size == old best.points.size and best.track is :line
+  claim if succeeds {
+    best.is_shortest()
+  } else {
+    old best.is_known_shortest or not best.is_known_shortest
+  }
+
   point_count = best.points.size
   try_stretches(edit best, perfect, edit budget)
   try_stretches(edit best, PerfectCircle.with_at_least(perfect.points.size + 1), edit budget)
   while best.length() > pair_count(point_count) {
+    invariant best.points.size == point_count
+
     best.points = pack_line(point_count, best.length() - 1, edit budget) else break
+  }
+
+  prove every other: Design {
+    if other.is_valid(point_count) and other.track is :line { length_of(other) >= length_of(best) }
+  } by {
+    design_needs_room(other.points, point_count, :line)
   }
 
   best.is_known_shortest = true
 }
 
 fn try_stretches(edit best: Design, perfect: PerfectCircle, edit budget: Budget) {
+  claim best.points.size == old best.points.size and best.track == old best.track
+  claim best.is_known_shortest == old best.is_known_shortest
+
   // The larger factors give the mirror images of these.
   for factor in 1..=perfect.circumference / 2 {
     circle = perfect.multiplied(factor) else continue
@@ -74,6 +97,14 @@ fn try_stretches(edit best: Design, perfect: PerfectCircle, edit budget: Budget)
 }
 
 fn shrink_circle(edit best: Design, edit budget: Budget) {
+  proved require best.track is :circle(_) and best.points.size > 0
+  claim best.points.size == old best.points.size and best.track is :circle(_)
+  claim if succeeds {
+    best.is_shortest()
+  } else {
+    old best.is_known_shortest or not best.is_known_shortest
+  }
+
   point_count = best.points.size
 
   // Each pair needs its own distance, and none is more than half of the way around.
@@ -81,15 +112,37 @@ fn shrink_circle(edit best: Design, edit budget: Budget) {
 
   // A circle can have a layout though a larger one has none, so every size is tried.
   for circumference in reverse smallest..best.length() {
+    invariant best.points.size == point_count and best.track is :circle(_)
+    invariant old best.is_known_shortest or not best.is_known_shortest
+    invariant every larger in circumference..length_of(best) {
+      not has_room(:circle(larger), point_count, larger)
+    }
+
     points = pack_circle(point_count, circumference, edit budget) else continue
     best = Design { points, track: :circle(circumference) }
+  }
+
+  prove every other: Design {
+    if other.is_valid(point_count) and other.track is :circle(_) {
+      length_of(other) >= length_of(best)
+    }
+  } by {
+    design_needs_room(other.points, point_count, other.track)
+    prove length_of(other) >= smallest
+    prove has_room(:circle(length_of(other)), point_count, length_of(other))
   }
 
   best.is_known_shortest = true
 }
 
 fn checked(design: Design, point_count: Int) -> Design {
+  require design.track.holds(design.points)
+  claim result.is_valid(point_count) and result.track == design.track
+  claim result.is_known_shortest == design.is_known_shortest
+  claim if design.is_shortest() { result.is_shortest() }
+
   points = canonical(design.points, design.track)
+  proof orientation_stays_on_track(points, design.points, design.track)
   if points.size != point_count or not has_no_repeats(points, design.track) {
     panic("a design has all of its points, and repeats no distance")
   }
@@ -99,4 +152,17 @@ fn checked(design: Design, point_count: Int) -> Design {
 
 pub spec fn Design.is_valid(self, point_count: Int) -> Bool {
   is_design(@points, point_count, @track)
+}
+
+// Whether no design with as many points, on the same kind of track, is shorter.
+pub spec fn Design.is_shortest(self) -> Bool {
+  every other: Design {
+    if other.is_valid(@points.size) and (other.track is :line) == (@track is :line) {
+      length_of(other) >= length_of(self)
+    }
+  }
+}
+
+spec fn length_of(design: Design) -> Int {
+  if design.track is :circle(circumference) { circumference } else { design.points.last() else 0 }
 }

@@ -24,6 +24,7 @@ type Packing {
 }
 
 pub fn pack_line(point_count: Int, max_length: Size, edit budget: Budget) -> List<Int>? {
+  claim if succeeds and result is some(points) { points.size == max(point_count, 1) }
   claim if succeeds and result is none { not has_room(:line, point_count, max_length) }
 
   proof some_design_is_tidy(:line, point_count, max_length)
@@ -31,6 +32,7 @@ pub fn pack_line(point_count: Int, max_length: Size, edit budget: Budget) -> Lis
 }
 
 pub fn pack_circle(point_count: Int, circumference: Size, edit budget: Budget) -> List<Int>? {
+  claim if succeeds and result is some(points) { points.size == max(point_count, 1) }
   claim if succeeds and result is none {
     not has_room(:circle(circumference), point_count, circumference)
   }
@@ -46,6 +48,7 @@ fn Packing.new(track: Track, point_count: Int, room: Int) -> Packing {
 // Adds points from left to right. Trying a position is one step.
 fn Packing.complete(take self, edit budget: Budget) -> List<Int>? {
   proved require @points == [0] and @is_consistent()
+  claim if succeeds and result is some(points) { points.size == max(@point_count, 1) }
   claim if succeeds and result is none {
     every layout: List<Int> { not @is_seeking(layout) }
   }
@@ -53,6 +56,7 @@ fn Packing.complete(take self, edit budget: Budget) -> List<Int>? {
   spec first = self
   var start = 1
   while @points.size < @point_count {
+    invariant @points.size <= max(@point_count, 1)
     invariant @has_goal_of(first) and @is_consistent() and start > @points[@points.size - 1]
     invariant every layout: List<Int> {
       if first.is_seeking(layout) { is_ahead(layout, @points, start) }

@@ -26,6 +26,7 @@ pub fn PerfectCircle.multiplied(self, factor: Int) -> PerfectCircle? {
 // Returns the `count` neighboring points that take the least room, measured from the first of them.
 pub fn PerfectCircle.shortest_stretch(self, count: Int) -> List<Int> {
   require 1 <= count <= @points.size
+  claim result.size == count
 
   laps = @points + @points.map(position => position + @circumference)
   var best = 0
