@@ -7,8 +7,9 @@ import ./core/distances {
 }
 import ./core/layout { Layout, explaining_layout_fits, explains, fit }
 import ./core/measurements { Measurements }
-import ./core/symmetry { canonical, comes_first, is_its_own_orientation, is_orientation_of }
-import ./core/symmetry { orientation_stays_on_track, orientations_compose }
+import ./core/symmetry {
+  canonical, comes_first, is_its_own_orientation, is_orientation_of, orientations_compose,
+}
 import ./core/track { Track }
 import ./exact/circle { CircleSearch, is_anchored, some_rotation_is_anchored }
 import ./exact/line { LineSearch }
@@ -83,7 +84,6 @@ pub fn Search.step(edit self) -> Layout? {
       is_orientation_of(points, layout.points, track)
     }
   } by {
-    orientation_stays_on_track(given, layout.points, track)
     orientations_compose(points, given, layout.points, track)
   }
 

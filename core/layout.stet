@@ -3,7 +3,7 @@
 
 part proofs/layout
 
-import ./distances { adding_a_point, distances_from, distances_of, fits, is_within, pairs_at }
+import ./distances { distances_from, distances_of, fits, pairs_at }
 import ./measurements { Measurements }
 import ./track { Track }
 

@@ -47,15 +47,10 @@ pub fn Measurements.new(distances: [Int], track: Track, tolerance: Int) -> Measu
   }
 
   point_count = (2 * distances.size).isqrt() + 1
-  prove every count in 1..distances.size + 2 {
-    if is_pair_count(distances.size, count) { count == point_count }
-  }
-
   if pair_count(point_count) != distances.size {
     fail InvalidInput.wrong_distance_count(distances.size)
   }
 
-  prove 1 <= point_count < distances.size + 2
   prove is_pair_count(distances.size, point_count)
   Measurements { distances, track, tolerance, point_count }
 }

@@ -10,10 +10,7 @@ pub fn canonical(take points: List<Int>, track: Track) -> List<Int> {
   claim if track.can_hold(points) { is_orientation_of(result, points, track) }
 
   spec given = points
-  proof if track.can_hold(given) { is_its_own_orientation(given, track) }
   while earlier_orientation(points, track) is some(earlier) {
-    invariant if track.can_hold(given) { is_orientation_of(points, given, track) }
-
     proof if track.can_hold(given) { orientations_compose(earlier, points, given, track) }
     points = earlier
   }

@@ -2,7 +2,7 @@
 // A construction gives a good one at once, and a search shortens it for as long as its steps last.
 
 import ../core/measurements { InvalidInput, max_length, pair_count }
-import ../core/symmetry { canonical, orientation_stays_on_track }
+import ../core/symmetry { canonical }
 import ../core/track { Track }
 import ./distinct { design_needs_room, has_no_repeats, is_design }
 import ./packing { Budget, OutOfSteps, has_room, pack_circle, pack_line }
@@ -69,8 +69,6 @@ fn shorten_line(edit best: Design, perfect: PerfectCircle, edit budget: Budget) 
   try_stretches(edit best, perfect, edit budget)
   try_stretches(edit best, PerfectCircle.with_at_least(perfect.points.size + 1), edit budget)
   while best.length() > pair_count(point_count) {
-    invariant best.points.size == point_count
-
     best.points = pack_line(point_count, best.length() - 1, edit budget) else break
   }
 
@@ -112,8 +110,6 @@ fn shrink_circle(edit best: Design, edit budget: Budget) {
 
   // A circle can have a layout though a larger one has none, so every size is tried.
   for circumference in reverse smallest..best.length() {
-    invariant best.points.size == point_count and best.track is :circle(_)
-    invariant old best.is_known_shortest or not best.is_known_shortest
     invariant every larger in circumference..length_of(best) {
       not has_room(:circle(larger), point_count, larger)
     }
@@ -128,7 +124,6 @@ fn shrink_circle(edit best: Design, edit budget: Budget) {
     }
   } by {
     design_needs_room(other.points, point_count, other.track)
-    prove length_of(other) >= smallest
     prove has_room(:circle(length_of(other)), point_count, length_of(other))
   }
 
@@ -142,7 +137,6 @@ fn checked(design: Design, point_count: Int) -> Design {
   claim if design.is_shortest() { result.is_shortest() }
 
   points = canonical(design.points, design.track)
-  proof orientation_stays_on_track(points, design.points, design.track)
   if points.size != point_count or not has_no_repeats(points, design.track) {
     panic("a design has all of its points, and repeats no distance")
   }

@@ -2,8 +2,9 @@
 
 part proofs/packing
 
-import ../core/symmetry { gap_after, index_after, mirror_of }
-import ../core/symmetry { mirror_reverses_gaps, rotation_of, rotation_shifts_gaps }
+import ../core/symmetry {
+  gap_after, index_after, mirror_of, mirror_reverses_gaps, rotation_of, rotation_shifts_gaps,
+}
 import ../core/track { Track, ascends }
 import ./distinct { is_design, orientation_is_design }
 
@@ -56,32 +57,17 @@ fn Packing.complete(take self, edit budget: Budget) -> List<Int>? {
   spec first = self
   var start = 1
   while @points.size < @point_count {
-    invariant @points.size <= max(@point_count, 1)
-    invariant @has_goal_of(first) and @is_consistent() and start > @points[@points.size - 1]
+    // The search goes in dictionary order, and hasn't passed any layout that it seeks.
     invariant every layout: List<Int> {
       if first.is_seeking(layout) { is_ahead(layout, @points, start) }
     }
 
-    spec before = @points
     if @place_from(start, edit budget) {
-      prove every layout: List<Int> {
-        if first.is_seeking(layout) { is_ahead(layout, @points, @points[before.size] + 1) }
-      } by {
-        going_deeper(layout, before, start, @points[before.size])
-      }
-
       start = @points[@points.size - 1] + 1
     } else {
       if @points.size == 1 { return none }
       position = @points.remove(@points.size - 1)
       @release(position, 0)
-      prove before == @points + [position]
-      prove every layout: List<Int> {
-        if first.is_seeking(layout) { is_ahead(layout, @points, position + 1) }
-      } by {
-        backing_up(layout, @points, position, start)
-      }
-
       start = position + 1
     }
   }
@@ -224,11 +210,7 @@ fn Packing.release(edit self, position: Int, first: Int) {
   proved require 0 <= first <= @points.size and @is_trying(position, first)
   claim @has_goal_of(old self) and @points == old @points and @is_consistent()
 
-  for i in first..@points.size {
-    invariant @has_goal_of(old self) and @points == old @points and @is_trying(position, i)
-
-    @is_used[@track.distance(position - @points[i])] = false
-  }
+  for i in first..@points.size { @is_used[@track.distance(position - @points[i])] = false }
 }
 
 // Whether some design fits on this circle, or on a line that's no longer than `room`.

@@ -7,11 +7,12 @@
 
 part proofs/circle
 
-import ../core/distances { distances_of, has_exactly, is_part_of, missing_pair_has_point }
-import ../core/distances { missing_point_has_pair, orientation_keeps_distances, pairs_at }
+import ../core/distances {
+  distances_of, has_exactly, is_part_of, missing_pair_has_point, missing_point_has_pair,
+  orientation_keeps_distances,
+}
 import ../core/measurements { Measurements }
-import ../core/symmetry { is_orientation_of, is_its_own_orientation, rotation_of }
-import ../core/symmetry { orientation_stays_on_track }
+import ../core/symmetry { is_orientation_of, orientation_stays_on_track, rotation_of }
 import ../core/track { Track, ascends }
 import ./partial { Partial, is_largest_missing, is_missing }
 
@@ -162,12 +163,7 @@ fn CircleSearch.find_at_distance(self, distance: Int, starts: [Int], open: [Int]
   proved require ascends(open)
   claim if result is none { not spans(distance, starts, open, @circumference) }
 
-  for at, start in starts {
-    invariant @circumference <= 0 or every earlier in starts[..at] {
-      not open.has((earlier + distance) % @circumference)
-        and not open.has((earlier + @circumference - distance) % @circumference)
-    }
-
+  for start in starts {
     for offset in [distance, @circumference - distance] {
       end = (start + offset) % @circumference
       index = open.partition_point(position => position < end)

@@ -3,11 +3,11 @@
 part proofs/partial
 
 import ../core/distances {
-  adding_a_point, distances_from, distances_of, has_exactly, is_part_of, pairs_at,
+  adding_a_point, distances_from, has_exactly, is_part_of, missing_pair_has_point,
+  missing_point_has_pair, pairs_at, part_has_fewer_pairs,
 }
-import ../core/distances { missing_pair_has_point, missing_point_has_pair, part_has_fewer_pairs }
 import ../core/measurements { Measurements }
-import ../core/track { Track, ascends }
+import ../core/track { Track }
 import ./tallies { Tallies }
 
 pub type Partial {
@@ -64,15 +64,6 @@ pub fn Partial.place_all(edit self, positions: [Int]) -> Bool {
   for i, position in positions {
     invariant @points == placed + positions[..i]
 
-    prove every layout: List<Int> {
-      if @is_solved_by(layout) and is_part_of(placed + positions, layout) {
-        @can_become(layout) and is_missing(position, @points, layout)
-      }
-    } by {
-      prove (placed + positions)[..@points.size] == @points
-      prove (placed + positions)[@points.size] == position
-    }
-
     if not @place(position) { return false }
   }
 
@@ -100,12 +91,7 @@ pub fn Partial.back_up_to(edit self, count: Int) {
   claim if 0 <= count <= old @points.size { @points == (old @points)[..count] }
 
   while @points.size > count {
-    invariant @points.size >= min(count, old @points.size) and @points.is_prefix_of(old @points)
-    invariant is_left_over(@unexplained, @given, @points, @track)
-
-    spec placed = @points
     position = @points.remove(@points.size - 1)
-    prove placed == @points + [position]
     proof adding_a_point(@points, position, @track)
     give_back(edit @unexplained, position, @points, @track)
   }
@@ -145,7 +131,6 @@ pub fn Partial.in_order(self) -> List<Int> {
       points == layout
     }
   } by {
-    prove ascends(points)
     same_members_sorted(points, layout, (a, b) => a < b)
   }
 

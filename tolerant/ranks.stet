@@ -23,22 +23,8 @@ pub fn narrow_ranks(edit spans: [Span]) -> Bool {
       if is_assignment(ranks, old spans) { is_assignment(as_seen(ranks, pass), spans) }
     }
 
-    spec before = spans
-    is_possible = raise_low_ends(edit spans)
-    prove every ranks: List<Int> {
-      if is_assignment(as_seen(ranks, pass), before) {
-        is_possible and is_assignment(as_seen(ranks, pass), spans)
-      }
-    }
-
-    if not is_possible { return false }
-    spec raised = spans
+    if not raise_low_ends(edit spans) { return false }
     for edit span in spans { span = Span { low: last - span.high, high: last - span.low } }
-    prove every ranks: List<Int> {
-      if is_assignment(as_seen(ranks, pass), raised) {
-        is_assignment(as_seen(ranks, pass + 1), spans)
-      }
-    }
   }
 
   true
@@ -88,8 +74,6 @@ fn raise_low_ends(edit spans: [Span]) -> Bool {
     next_free = free.first_from(taken)
     run_starts[next_free] = run_starts[taken]
     spec turns = turns.with_item_at(taken, turn)
-    prove were_taken(free, turns, turn + 1, order, given)
-    prove is_run(run_starts[next_free], next_free, free)
     prove every ranks: List<Int> {
       if is_assignment(ranks, given) and next_free > span.high {
         every later in turn + 1..order.size {
@@ -127,8 +111,6 @@ fn RankSet.first_from(edit self, start: Int) -> Int {
   var rank = start
   while @links[rank] != rank {
     invariant @links.size == old @links.size and (rank == start or 0 <= start < rank)
-    invariant every other: Int { @has(other) == (old self).has(other) }
-    invariant every skipped in start..rank { not @has(skipped) }
 
     @links[rank] = @links[@links[rank]]
     rank = @links[rank]
@@ -145,9 +127,6 @@ fn RankSet.remove_range(edit self, first: Int, last: Int) {
   var rank = @first_from(first)
   while rank <= last {
     invariant first <= rank and @has(rank)
-    invariant every other: Int {
-      @has(other) == ((old self).has(other) and not (first <= other < rank and other <= last))
-    }
 
     @links[rank] = rank + 1
     rank = @first_from(rank)

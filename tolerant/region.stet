@@ -26,8 +26,6 @@ pub fn Region.up_to(length: Int, point_count: Int) -> Region? {
 
   prove every layout: List<Int> {
     if is_line_up_to(layout, length, point_count) { is_spread_out(layout) }
-  } by {
-    points_spread_out(layout)
   }
 
   slack = length - (point_count - 1)
@@ -88,10 +86,6 @@ pub fn Region.tighten(edit self) -> Bool {
   }
 
   for via in 0..@point_count {
-    invariant every layout: List<Int> {
-      if (old self).has(layout) { @has(layout) }
-    }
-
     if not @tighten_through(via) { return false }
   }
 
@@ -187,12 +181,4 @@ spec fn is_spread_out(layout: [Int]) -> Bool {
   every j in 0..layout.size {
     every i in 0..=j { layout[j] - layout[i] >= j - i }
   }
-}
-
-proof fn points_spread_out(layout: [Int]) {
-  require Track.line.can_hold(layout)
-  decreases layout.size
-  claim is_spread_out(layout)
-
-  if layout.size > 1 { points_spread_out(layout[..layout.size - 1]) }
 }

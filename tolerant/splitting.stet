@@ -6,11 +6,12 @@
 
 part proofs/splitting
 
-import ../core/distances { fits, fitting_points_are_on_track }
+import ../core/distances { fits }
 import ../core/measurements { Measurements }
-import ../core/symmetry { gap_after, index_after, is_its_own_orientation, is_orientation_of }
-import ../core/symmetry { mirror_of, mirror_reverses_gaps, rotation_of, rotation_shifts_gaps }
-import ../core/symmetry { orientation_stays_on_track }
+import ../core/symmetry {
+  gap_after, index_after, is_orientation_of, mirror_of, mirror_reverses_gaps,
+  orientation_stays_on_track, rotation_of, rotation_shifts_gaps,
+}
 import ../core/track { Track }
 import ./region { Region, Span }
 import ./similar { Covered }
@@ -42,8 +43,6 @@ pub fn TolerantSearch.new(measured: Measurements, variations: Variations) -> Tol
     if fits(layout, measured) {
       measured.track.can_hold(layout) and layout.size == measured.point_count
     }
-  } by {
-    fitting_points_are_on_track(layout, measured)
   }
 
   var regions = List<Region>()
@@ -93,14 +92,8 @@ pub fn TolerantSearch.step(edit self) -> List<Int>? {
     if (old self).has_left(layout) { @has_left(layout) or result == layout }
   }
 
-  spec before = self
   var region = try @regions.pop()
   if not @narrow(edit region) { return none }
-  prove every layout: List<Int> {
-    if before.has_left(layout) {
-      @has_left(layout) or @is_seeking(layout) and region.has(layout)
-    }
-  }
 
   center = region.center()
   if @covered.similar_to(center) is some(layout) {
@@ -149,18 +142,8 @@ fn orient(edit region: Region, track: Track) -> ignorable Bool {
 
   // A circle can start with its smallest gap, and go on toward the smaller of that gap's neighbors.
   gaps.push(Arc { from: last, to: 0, wrap: circumference })
-  prove every layout: List<Int> {
-    if region.has(layout) {
-      every i, gap in gaps { gap.length_in(layout) == gap_after(i, layout, circumference) }
-    }
-  }
-
   var changed = keep_in_order(gaps[1], gaps[last], edit region)
   for gap in gaps[1..] {
-    invariant every layout: List<Int> {
-      if is_oriented(layout, track) and (old region).has(layout) { region.has(layout) }
-    }
-
     if keep_in_order(gaps[0], gap, edit region) { changed = true }
   }
 
@@ -205,8 +188,6 @@ fn pin(points: [Int], region: Region) -> Choice? {
   claim if result is none and points.size >= region.point_count { region.is_rigid() }
 
   for to, position in points {
-    invariant every earlier in 0..to { region.room_for(earlier) <= 0 }
-
     if region.offset(0, to).width() > 0 {
       return Choice { arc: Arc { from: 0, to }, lengths: Span { low: position, high: position } }
     }
@@ -228,8 +209,6 @@ fn TolerantSearch.split(edit self, region: Region, choice: Choice) {
   shorter = Span { ..all, high: choice.lengths.low - 1 }
   parts = [longer, shorter, choice.lengths]
   for done, lengths in parts {
-    invariant identical(self, TolerantSearch { ..old self, regions: @regions })
-    invariant (old @regions).is_prefix_of(@regions)
     invariant every layout: List<Int> {
       if region.has(layout) and parts[..done].any(part => part.has(choice.arc.length_in(layout))) {
         any part in @regions { part.has(layout) }
@@ -240,13 +219,6 @@ fn TolerantSearch.split(edit self, region: Region, choice: Choice) {
     var part = region
     choice.arc.limit(edit part, lengths)
     @regions.push(part)
-  }
-
-  prove every layout: List<Int> {
-    length = choice.arc.length_in(layout)
-    if region.has(layout) {
-      parts[0].has(length) or parts[1].has(length) or parts[2].has(length)
-    }
   }
 }
 

@@ -53,7 +53,6 @@ pub fn Windows.new(measured: Measurements) -> Windows {
         and have_windows(distances_of(layout, measured.track), spans)
     }
   } by {
-    fitting_points_are_on_track(layout, measured)
     distances_have_windows(layout, measured, ascending, spans)
   }
 
@@ -106,17 +105,6 @@ fn forward_arcs(point_count: Int) -> List<Arc> {
 
       arcs.push(Arc { from, to })
     }
-
-    prove every layout: List<Int> {
-      if layout.size == point_count and ascends(layout) {
-        lengths_of(arcs, layout) == distances_of(layout[..to + 1], :line)
-      }
-    } by {
-      prove layout[..to + 1] == layout[..to] + [layout[to]]
-      adding_a_point(layout[..to], layout[to], :line)
-      prove lengths_of(arcs, layout)
-        == lengths_of(earlier, layout) + distances_from(layout[to], layout[..to], :line)
-    }
   }
 
   arcs
@@ -136,13 +124,6 @@ pub fn Windows.narrow(self, edit region: Region) -> Bool {
 
     if not region.tighten() { return false }
     var ranks = @arcs.map(arc => @overlapping(arc.lengths(region)))
-    prove every layout: List<Int> {
-      every taken: List<Int> {
-        if region.has(layout) and is_placing(taken, lengths_of(@arcs, layout), @spans) {
-          is_assignment(taken, ranks)
-        }
-      }
-    }
 
     if not narrow_ranks(edit ranks) { return false }
 

@@ -5,8 +5,6 @@ part of distances
 pub proof fn adding_a_point(points: [Int], position: Int, track: Track) {
   claim distances_of(points + [position], track)
     == distances_of(points, track) + distances_from(position, points, track)
-
-  unfold distances_of(points + [position], track)
 }
 
 proof fn removing_a_point(points: [Int], at: Int, distance: Int, track: Track) {
@@ -17,18 +15,11 @@ proof fn removing_a_point(points: [Int], at: Int, distance: Int, track: Track) {
       + distances_from(points[at], points.without(at), track).count_of(distance)
 
   (earlier, last) = (points[..points.size - 1], points[points.size - 1])
-  prove points == earlier + [last]
-  adding_a_point(earlier, last, track)
   if at < earlier.size {
     rest = earlier.without(at)
-    prove points.without(at) == rest + [last]
     removing_a_point(earlier, at, distance, track)
-    adding_a_point(rest, last, track)
     removing_an_end(last, earlier, at, distance, track)
     removing_an_end(points[at], rest + [last], rest.size, distance, track)
-    prove (rest + [last]).without(rest.size) == rest
-  } else {
-    prove points.without(at) == earlier
   }
 }
 
@@ -58,10 +49,7 @@ proof fn part_has_fewer_ends(
 
   if part.last() is some(last) and whole.find_where(point => point == last) is some(at) {
     earlier = part.without(part.size - 1)
-    part_avoids(earlier, whole, at)
     part_has_fewer_ends(position, earlier, whole.without(at), distance, track)
-    removing_an_end(position, part, part.size - 1, distance, track)
-    removing_an_end(position, whole, at, distance, track)
   }
 }
 
@@ -72,10 +60,8 @@ pub proof fn part_has_fewer_pairs(part: [Int], whole: [Int], distance: Int, trac
 
   if part.last() is some(last) and whole.find_where(point => point == last) is some(at) {
     earlier = part.without(part.size - 1)
-    part_avoids(earlier, whole, at)
     part_has_fewer_pairs(earlier, whole.without(at), distance, track)
     part_has_fewer_ends(last, earlier, whole.without(at), distance, track)
-    removing_a_point(part, part.size - 1, distance, track)
     removing_a_point(whole, at, distance, track)
   }
 }
@@ -95,8 +81,6 @@ pub proof fn missing_point_has_pair(
   claim pairs_at(distance, part, track) < pairs_at(distance, whole, track)
 
   if whole.find_where(point => point == missing) is some(at) {
-    part_avoids(part, whole, at)
-    part_avoids([other], whole, at)
     part_has_fewer_pairs(part, whole.without(at), distance, track)
     part_has_fewer_ends(missing, [other], whole.without(at), distance, track)
     removing_a_point(whole, at, distance, track)
@@ -120,7 +104,6 @@ pub proof fn missing_pair_has_point(part: [Int], whole: [Int], distance: Int, tr
     removing_a_point(whole, at, distance, track)
     part_avoids(part, whole, at)
     prove every point in rest { whole.has(point) }
-    count_of_positive(distances_from(whole[at], rest, track), distance)
     if pairs_at(distance, part, track) < pairs_at(distance, rest, track) {
       missing_pair_has_point(part, rest, distance, track)
     }
@@ -136,7 +119,10 @@ proof fn order_is_ignored(a: [Int], b: [Int], track: Track) {
   prove every distance in distances_of(a, track) + distances_of(b, track) {
     pairs_at(distance, a, track) == pairs_at(distance, b, track)
   } by {
+    // The first has no more of the distance than the second.
     part_has_fewer_pairs(a, b, distance, track)
+
+    // And the other way around.
     part_has_fewer_pairs(b, a, distance, track)
   }
 }
@@ -150,20 +136,15 @@ proof fn moving_is_ignored(a: [Int], b: [Int], track: Track) {
   decreases a.size
   claim distances_of(a, track) == distances_of(b, track)
 
-  unfold distances_of(a, track)
-  unfold distances_of(b, track)
   if a.size > 0 {
     last = a.size - 1
     moving_is_ignored(a[..last], b[..last], track)
-    prove distances_from(a[last], a[..last], track) == distances_from(b[last], b[..last], track)
   }
 }
 
 proof fn mirror_keeps_distances(points: [Int], track: Track) {
   require track.can_hold(points)
   claim is_permutation(distances_of(mirror_of(points), track), distances_of(points, track))
-
-  prove every i in 0..points.size { points.reversed()[points.size - 1 - i] == points[i] }
 
   order_is_ignored(points.reversed(), points, track)
   moving_is_ignored(points.reversed(), mirror_of(points), track)
@@ -178,7 +159,6 @@ proof fn rotation_keeps_distances(points: [Int], start: Int, circumference: Int)
   claim is_permutation(distances_of(rotation, track), distances_of(points, track))
 
   reordered = points[start..] + points[..start]
-  prove is_permutation(reordered, points)
   order_is_ignored(reordered, points, track)
   moving_is_ignored(reordered, rotation, track)
 }
@@ -206,8 +186,6 @@ pub proof fn orientation_fits(other: [Int], points: [Int], measured: Measurement
   require fits(points, measured), is_orientation_of(other, points, measured.track)
   claim fits(other, measured)
 
-  unfold fits(points, measured)
-  unfold fits(other, measured)
   orientation_stays_on_track(other, points, measured.track)
   orientation_keeps_distances(other, points, measured.track)
 }
@@ -215,16 +193,12 @@ pub proof fn orientation_fits(other: [Int], points: [Int], measured: Measurement
 pub proof fn fitting_points_are_on_track(points: [Int], measured: Measurements) {
   require fits(points, measured)
   claim measured.track.can_hold(points) and points.size == measured.point_count
-
-  unfold fits(points, measured)
-  prove distances_of(points, measured.track).size == measured.distances.size
 }
 
 pub proof fn exact_fit(points: [Int], measured: Measurements) {
   require fits(points, measured), measured.tolerance == 0 or measured.point_count == 1
   claim has_exactly(points, measured.distances, measured.track)
 
-  unfold fits(points, measured)
   prove every actual: List<Int> {
     if is_within(actual, measured.distances, measured.tolerance) { actual == measured.distances }
   }

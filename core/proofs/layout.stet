@@ -12,15 +12,11 @@ pub proof fn explaining_layout_fits(layout: Layout, measured: Measurements) {
     actual.count_of(distance) == pairs_at(distance, points, track)
   } by {
     earlier_pairs_agree(pairs, points, track, distance, points.size, 0)
-    prove points[..points.size] == points
-    prove actual.count_of(distance) == pairs.count(pair => pair.distance == distance)
     prove pairs_before(pairs, distance, points.size, 0)
       == pairs.count(pair => pair.distance == distance)
   }
 
   prove is_permutation(actual, distances_of(points, track))
-  prove is_within(actual, measured.distances, measured.tolerance)
-  unfold fits(points, measured)
 }
 
 spec fn pairs_before(pairs: [Pair], distance: Int, second: Int, first: Int) -> Int {
@@ -44,15 +40,9 @@ proof fn earlier_pairs_agree(
 
   if first > 0 {
     earlier_pairs_agree(pairs, points, track, distance, second, first - 1)
-    prove uses_of(pairs, first - 1, second) == 1
     one_more_pair(pairs, points, track, distance, second, first - 1)
-    prove points[..first] == points[..first - 1] + [points[first - 1]]
   } else if second > 0 {
     earlier_pairs_agree(pairs, points, track, distance, second - 1, second - 1)
-    prove pairs_before(pairs, distance, second, 0)
-      == pairs_before(pairs, distance, second - 1, second - 1)
-    adding_a_point(points[..second - 1], points[second - 1], track)
-    prove points[..second] == points[..second - 1] + [points[second - 1]]
   }
 }
 

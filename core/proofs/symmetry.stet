@@ -5,21 +5,11 @@ part of symmetry
 pub proof fn is_its_own_orientation(points: [Int], track: Track) {
   require track.can_hold(points)
   claim is_orientation_of(points, points, track)
-
-  if track is :circle(circumference) { prove is_turn_of(points, points, 0, circumference) }
 }
 
 pub proof fn orientation_stays_on_track(other: [Int], points: [Int], track: Track) {
   require track.can_hold(points), is_orientation_of(other, points, track)
   claim track.can_hold(other) and other.size == points.size
-
-  if track is :circle(circumference) {
-    prove every start in 0..points.size {
-      if is_turn_of(other, points, start, circumference) { track.can_hold(other) }
-    } by {
-      prove track.can_hold(rotation_of(points, start, circumference))
-    }
-  }
 }
 
 pub proof fn orientations_compose(c: [Int], b: [Int], a: [Int], track: Track) {
@@ -36,8 +26,6 @@ pub proof fn orientations_compose(c: [Int], b: [Int], a: [Int], track: Track) {
     } by {
       turns_compose(c, b, a, first, second, circumference)
     }
-  } else {
-    mirror_is_undone(a)
   }
 }
 
@@ -49,13 +37,8 @@ proof fn turns_compose(c: [Int], b: [Int], a: [Int], first: Int, second: Int, ci
   rotation = rotation_of(a, first, circumference)
   if b == rotation {
     rotations_add_up(a, first, second, circumference)
-    prove is_turn_of(c, a, index_after(first, second, a.size), circumference)
   } else {
-    back = index_after(0, a.size - second, a.size)
     mirror_reverses_rotation(rotation, second, circumference)
-    rotations_add_up(a, first, back, circumference)
-    mirror_is_undone(rotation_of(rotation, back, circumference))
-    prove is_turn_of(c, a, index_after(first, back, a.size), circumference)
   }
 }
 
@@ -89,11 +72,6 @@ pub proof fn mirror_reverses_gaps(points: [Int], circumference: Int) {
       circumference,
     )
   }
-}
-
-proof fn mirror_is_undone(points: [Int]) {
-  require points.size > 0, points[0] == 0
-  claim mirror_of(mirror_of(points)) == points
 }
 
 proof fn turn_is_undone(a: [Int], b: [Int], start: Int, circumference: Int) {

@@ -30,11 +30,9 @@ proof fn each_pair_is_listed(points: [Int], track: Track) {
     }
   }
 
-  unfold distances_of(points, track)
   if points.size > 0 {
     last = points.size - 1
     each_pair_is_listed(points[..last], track)
-    prove distances_of(points[..last], track).size == pairs_below(last)
   }
 }
 
@@ -43,15 +41,11 @@ proof fn list_has_no_repeats(points: [Int], track: Track) {
   decreases points.size
   claim distances_of(points, track).all_distinct(distance => distance)
 
-  unfold distances_of(points, track)
   if points.size > 0 {
     (earlier, last) = (points[..points.size - 1], points[points.size - 1])
     list_has_no_repeats(earlier, track)
     each_pair_is_listed(earlier, track)
     prove distances_from(last, earlier, track).all_distinct(distance => distance)
-    prove every distance in distances_from(last, earlier, track) {
-      not distances_of(earlier, track).has(distance)
-    }
   }
 }
 
@@ -85,6 +79,5 @@ pub proof fn design_needs_room(points: [Int], point_count: Int, track: Track) {
 
   list_has_no_repeats(points, track)
   each_pair_is_listed(points, track)
-  prove every point in points { 0 <= point <= points[point_count - 1] }
   pigeonhole_in_range(distances_of(points, track), distance => distance, 1, longest + 1)
 }

@@ -64,23 +64,6 @@ spec fn is_ahead(layout: [Int], points: [Int], start: Int) -> Bool {
   any k in 1..min(points.size, layout.size) { layout[..k] == points[..k] and layout[k] > points[k] }
 }
 
-proof fn going_deeper(layout: [Int], points: [Int], start: Int, position: Int) {
-  require 0 < points.size < layout.size, ascends(layout), is_ahead(layout, points, start)
-  require not points.is_prefix_of(layout) or position <= layout[points.size]
-  claim is_ahead(layout, points + [position], position + 1)
-
-  prove (points + [position])[..points.size] == points
-  prove every k in 0..points.size { (points + [position])[..k] == points[..k] }
-}
-
-proof fn backing_up(layout: [Int], points: [Int], position: Int, start: Int) {
-  require is_ahead(layout, points + [position], start),
-    not (points + [position]).is_prefix_of(layout)
-  claim is_ahead(layout, points, position + 1)
-
-  prove every k in 0..points.size + 1 { (points + [position])[..k] == points[..k] }
-}
-
 proof fn next_distance_is_new(packing: Packing, layout: [Int], at: Int) {
   spec (points, track) = (packing.points, packing.track)
 
@@ -90,10 +73,6 @@ proof fn next_distance_is_new(packing: Packing, layout: [Int], at: Int) {
     distance = track.between(points[at], next)
     not has_pair(points, distance, track)
       and every i in at + 1..points.size { track.between(points[i], next) != distance }
-  }
-
-  if packing.next_point(layout) is not none {
-    prove every i, point in points { layout[i] == point }
   }
 }
 
@@ -129,7 +108,6 @@ proof fn later_gaps_are_new(packing: Packing, layout: [Int], width: Int) {
   claim gaps.all_distinct(gap => gap)
   claim if packing.is_used.get(width) == true { not gaps.has(width) }
 
-  prove every i, point in packing.points { layout[i] == point }
   prove every k, gap in gaps {
     at = packing.points.size + k
     packing.track.between(layout[at], layout[at + 1]) == packing.track.between(0, gap)
@@ -142,11 +120,7 @@ proof fn gaps_add_up(index: Int, layout: [Int], width: Int) {
   claim gaps_from(index, layout).sum(gap => min(gap, width))
     <= layout[layout.size - 1] - layout[index]
 
-  if index + 1 < layout.size {
-    gaps_add_up(index + 1, layout, width)
-    prove gaps_from(index, layout)
-      == [layout[index + 1] - layout[index]] + gaps_from(index + 1, layout)
-  }
+  if index + 1 < layout.size { gaps_add_up(index + 1, layout, width) }
 }
 
 proof fn closing_gap_is_largest(layout: [Int], track: Track, point_count: Int, room: Int) {
@@ -156,7 +130,6 @@ proof fn closing_gap_is_largest(layout: [Int], track: Track, point_count: Int, r
   claim every i in 0..last {
     if track is :circle(_) and point_count >= 3 { layout[i + 1] - layout[i] < room - layout[last] }
   } by {
-    prove gap_after(i, layout, room) <= gap_after(last, layout, room)
     prove track.between(layout[i], layout[i + 1]) != track.between(layout[0], layout[last])
   }
 }
@@ -180,6 +153,7 @@ proof fn some_design_is_tidy(track: Track, point_count: Int, room: Size) {
       orientation_is_design(rotation, points, point_count, track)
       it_or_its_mirror_is_tidy(rotation, track, point_count, room)
     } else {
+      // A line can only be mirrored.
       it_or_its_mirror_is_tidy(points, track, point_count, room)
     }
   }

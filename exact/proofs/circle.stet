@@ -46,7 +46,6 @@ proof fn largest_has_open_end(
 
   claim spans(largest, placed, open, circumference) or spans(largest, open, open, circumference)
 
-  prove every point in layout { 0 <= point < circumference }
   prove every start in layout {
     every end in layout {
       if track.between(end, start) == largest {
@@ -67,10 +66,7 @@ proof fn distance_is_short(layout: [Int], distances: [Int], distance: Int, circu
     any i in 0..j { track.between(layout[i], layout[j]) == distance }
   }
 
-  permutation_count_of(distances_of(layout, track), distances, distance)
-  count_of_positive(distances, distance)
   missing_pair_has_point([], layout, distance, track)
-  prove every point in layout { 0 <= point < circumference }
 }
 
 proof fn points_are_at_distances(layout: [Int], distances: [Int], circumference: Int) {
@@ -82,8 +78,6 @@ proof fn points_are_at_distances(layout: [Int], distances: [Int], circumference:
     point == 0 or distances.has(point) or distances.has(circumference - point)
   } by {
     missing_point_has_pair([], layout, point, 0, track)
-    permutation_count_of(distances_of(layout, track), distances, track.between(point, 0))
-    count_of_positive(distances, track.between(point, 0))
   }
 }
 
@@ -115,14 +109,9 @@ pub proof fn some_rotation_is_anchored(layout: List<Int>, distances: [Int], circ
       }
 
       rotation = rotation_of(layout, start, circumference)
-      prove rotation[end] == largest
-      prove is_orientation_of(rotation, layout, track)
       orientation_stays_on_track(rotation, layout, track)
       orientation_keeps_distances(rotation, layout, track)
       prove is_anchored(rotation, distances, circumference)
     }
-  } else {
-    is_its_own_orientation(layout, track)
-    prove is_anchored(layout, distances, circumference)
   }
 }

@@ -29,11 +29,6 @@ proof fn far_end_is_next(path: [Int], largest: Int, layout: [Int]) {
   require Track.line.can_hold(layout), is_path_to(path, layout), path.size == 1
   require is_largest_missing(largest, path, layout, :line)
   claim is_path_to(path + [largest], layout)
-
-  length = layout[layout.size - 1]
-  prove every point in layout { 0 <= point <= length }
-  prove Track.line.between(length, layout[0]) <= largest
-  prove largest == length
 }
 
 spec fn has_next_point(path: [Int], largest: Int, layout: [Int]) -> Bool {
@@ -47,18 +42,6 @@ proof fn largest_starts_at_an_end(path: [Int], largest: Int, layout: [Int]) {
   require is_largest_missing(largest, path, layout, :line)
   claim has_next_point(path, largest, layout)
 
-  length = layout[layout.size - 1]
-  prove path[0] == 0 and path[1] == length
-  prove every point in layout { 0 <= point <= length }
-  prove every point in layout { path.has(point) or length - largest <= point <= largest } by {
-    prove Track.line.between(point, layout[0]) <= largest or path.has(point)
-    prove Track.line.between(point, length) <= largest or path.has(point)
-  }
-
-  prove is_missing(largest, path, layout) or is_missing(length - largest, path, layout)
-  if is_missing(largest, path, layout) {
-    prove is_path_to(path + [largest], layout)
-  } else {
-    prove is_path_to(path + [length - largest], layout)
-  }
+  // Both ends are placed, and no point is farther from a missing one than one of them is.
+  prove is_missing(largest, path, layout) or is_missing(path[1] - largest, path, layout)
 }

@@ -13,7 +13,6 @@ proof fn has_distance_for(partial: Partial, position: Int, at: Int) {
     > distances_from(position, points[..at], track).count_of(distance)
 
   adding_a_point(points, position, track)
-  prove points == points[..at] + [points[at]] + points[at + 1..]
   prove distances_from(position, points, track).count_of(distance)
     > distances_from(position, points[..at], track).count_of(distance)
   prove every layout: List<Int> {
@@ -22,7 +21,6 @@ proof fn has_distance_for(partial: Partial, position: Int, at: Int) {
     }
   } by {
     part_has_fewer_pairs(points + [position], layout, distance, track)
-    permutation_count_of(distances_of(layout, track), partial.given, distance)
   }
 }
 
@@ -45,12 +43,7 @@ proof fn largest_is_missing(partial: Partial, largest: Int?, layout: List<Int>) 
     }
   } by {
     missing_point_has_pair(points, layout, missing, other, track)
-    permutation_count_of(distances_of(layout, track), partial.given, track.between(missing, other))
   }
 
-  prove layout.has(points[0])
-  if largest is some(distance) {
-    permutation_count_of(distances_of(layout, track), partial.given, distance)
-    missing_pair_has_point(points, layout, distance, track)
-  }
+  if largest is some(distance) { missing_pair_has_point(points, layout, distance, track) }
 }

@@ -51,12 +51,6 @@ proof fn run_is_full(
   require every turn in 0..done { spans[order[turn]].high < end }
   claim every later in done..order.size { not (start <= ranks[order[later]] < end) }
 
-  prove every rank in start..end { 0 <= turns[rank] < done }
-
   needed = turns[start..end].map(turn => ranks.get(order.get(turn) else 0) else 0)
-  prove every k in 0..end - start { needed[k] == ranks[order[turns[start + k]]] }
-  prove every rank in start..end { start == 0 or start <= spans[order[turns[rank]]].low }
-  prove every rank in needed { start <= rank < end }
-  prove needed.all_distinct(rank => rank)
   pigeonhole_in_range(needed, rank => rank, start, end)
 }

@@ -27,8 +27,7 @@ pub proof fn some_orientation_is_kept(layout: List<Int>, track: Track) {
   if track is :circle(around) {
     circle_can_start_at(smallest_gap(layout, layout.size, around), layout, around)
   } else {
-    is_its_own_orientation(layout, track)
-    prove is_orientation_of(mirror_of(layout), layout, track)
+    // Mirroring a line swaps its first gap and its last.
     prove is_oriented(layout, track) or is_oriented(mirror_of(layout), track)
   }
 }

@@ -48,7 +48,6 @@ proof fn items_have_places(reordered: [Int], items: [Int]) {
   claim is_shuffle(places_in(reordered, items), items.size)
   claim every i, place in places_in(reordered, items) { reordered.get(place) == items.get(i) }
 
-  unfold places_in(reordered, items)
   if items.last() is some(last) and reordered.find_where(item => item == last) is some(at) {
     items_have_places(reordered.without(at), items[..items.size - 1])
   }
@@ -70,7 +69,6 @@ proof fn distances_have_windows(
   spec distances = distances_of(layout, measured.track)
   claim have_windows(distances, spans)
 
-  unfold fits(layout, measured)
   prove every actual: List<Int> {
     if is_permutation(actual, distances)
         and is_within(actual, measured.distances, measured.tolerance) {
@@ -117,10 +115,7 @@ proof fn line_ends_in_last_window(layout: [Int], spans: [Span]) {
   claim every point in layout { point <= spans[spans.size - 1].high }
 
   length = layout[layout.size - 1]
-  prove layout.size >= 2
   missing_point_has_pair([], layout, length, layout[0], :line)
-  count_of_positive(distances_of(layout, :line), length)
-  prove length <= spans[spans.size - 1].high
 }
 
 spec fn both_ways(lengths: [Int], circumference: Int) -> [Int] {
@@ -136,8 +131,6 @@ proof fn circle_goes_the_shorter_way(points: [Int], circumference: Int) {
 
   claim around == direct.map(length => min(length, circumference - length))
 
-  unfold distances_of(points, :line)
-  unfold distances_of(points, :circle(circumference))
   if points.size > 0 {
     circle_goes_the_shorter_way(points[..points.size - 1], circumference)
   }
@@ -163,12 +156,6 @@ proof fn arcs_have_windows(layout: [Int], spans: [Span], doubled: List<Span>, ci
 
   circle_goes_the_shorter_way(layout, circumference)
   every_window_is_used(distances, spans)
-  prove every span in spans { span.low <= span.high and 2 * span.low <= circumference }
-  prove every rank in spans.size..doubled.size {
-    span = spans[doubled.size - 1 - rank]
-    doubled[rank].low == circumference - min(span.high, circumference / 2)
-      and doubled[rank].high == circumference - span.low
-  }
 
   prove is_ascending(doubled)
   prove every ranks: List<Int> {
@@ -181,11 +168,7 @@ proof fn arcs_have_windows(layout: [Int], spans: [Span], doubled: List<Span>, ci
     })
 
     all = forward + forward.map(rank => last - rank)
-    prove every i, rank in all {
-      min(rank, last - rank) == ranks[if i < ranks.size { i } else { i - ranks.size }]
-    }
 
-    prove is_shuffle(all, doubled.size)
     prove is_placing(all, lengths, doubled)
   }
 }
