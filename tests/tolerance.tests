@@ -64,3 +64,16 @@ test "a search goes on to its last layout, however many there are" {
     == List.filled_by(6001, i => 7000 + i)
   expect found([10_000], :circle(30_000), 3000).size == 6001
 }
+
+// A tolerance this wide allows most pairings, so only the rule picks one.
+test "the smaller distance gets the closer pair" (seed: Int, is_circle: Bool) {
+  var rng = random.new(seed)
+  track = if is_circle { Track.circle(20) } else { Track.line }
+  distances = model.measure_noisily(model.scatter(4, 20, edit rng), track, 3, edit rng)
+  layout = gaps.layouts(distances, track, 10).first() else panic("the hidden layout fits")
+  for j, larger in distances {
+    for i, smaller in distances {
+      expect smaller >= larger or layout.pairs[i].distance <= layout.pairs[j].distance
+    }
+  }
+}
