@@ -57,15 +57,24 @@ These are rough times for randomly placed points.
 The time grows exponentially once the distances, widened by the tolerance, cover much of the track. A circle gets there far sooner than a line: 20 exact points on a circle of 200 are already slow. So set `max_steps` for input that you don't control, and limit its size too: under a tolerance, one step can take seconds with 50 or more points. Memory grows with the square of the number of points, or faster under a tolerance, and an iterator remembers each layout that it has yielded.
 
 ## What's proved
+These hold for every input, on a line or a circle, with or without a tolerance. They cover the calls that return.
 - A layout pairs each distance that you gave with one pair of its points, and uses each pair exactly once.
 - No layout is reported twice, even mirrored or rotated.
-- An answer is `:no_fit`, `:only` or `:several` only if the search ran to its end, and then it holds every layout that the search found.
+- If `rebuild` answers `:no_fit`, `:only` or `:several`, every layout that fits is in the answer, or its mirror image or a rotation is. So it never answers `:only` when different layouts fit.
+- It answers `:too_many` only if another layout fits besides the `max_layouts` that it gives, and `:unfinished` only if you set `max_steps`.
+- Once the iterator from `layouts` is finished, it has yielded every layout that fits, in one orientation.
+- If a design `is_known_shortest`, there's no shorter line, or smaller circle, on which as many points repeat no distance.
+- A call fails with `InvalidInput` exactly when its input is invalid, as described above. For a design, that's unless it has from 1 to 10^9 points.
 
-Two rules are checked on every call, and it's proved that no result gets past the check:
+Two rules are checked on every call, and it's proved that no result gets past the check. A search that broke one would panic.
 - Each distance is within the tolerance of its pair's real distance.
 - A design has the number of points that you asked for, and repeats no distance.
 
+The claims are in gaps.stet and search.stet, and the lemmas behind them are in the proofs/ folders.
+
 ## What's only tested
-- That a search finds every layout that fits, which `:only` and `:no_fit` also rely on, and that `shapes` skips just the variations. Both are compared with brute force on small inputs, and have to find hidden layouts in larger ones.
-- That a design which is called the shortest is so. That's compared with brute force and with the published Golomb rulers.
-- That bad input is refused, and that the calls end and don't panic.
+- That `shapes` skips just the variations, and all of them. It's compared with brute force on small inputs, and has to find hidden layouts in larger ones. What it does yield is proved to fit, as above.
+- That the calls end and don't panic, as they would if one of those two checks failed.
+- That a search stops early only once its `max_steps` have run out, and how short a design is when it isn't known to be the shortest.
+- That the smaller distance gets the closer pair, when there's a choice.
+- Which kind of `InvalidInput` a call fails with.
