@@ -50,6 +50,12 @@ test "the work doesn't grow with the unit of measurement" {
   expect gaps.rebuild(distances, track, 20 * unit, max_layouts: 5, max_steps: 300) is :too_many(_)
 }
 
+test "four points that fit in many ways are found without trying each position" {
+  unit = each(10_000, 10_000_000, 10_000_000_000)
+  distances = [3 * unit, 4 * unit + 2, 5 * unit, 7 * unit, 9 * unit + 2, 12 * unit + 2]
+  expect gaps.rebuild(distances, :line, unit, max_steps: 1000) is :too_many(_)
+}
+
 type Extreme = Int where 0 <= it < 6
 
 test "the largest numbers don't overflow" (picks: [Extreme; 12], is_circle: Bool) {
