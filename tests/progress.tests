@@ -1,0 +1,53 @@
+// The claims cover only the calls that return, so these test that a search gets somewhere.
+
+import gaps { Track }
+import random { Rng }
+import ./model
+
+const max_length = 1_000_000_000_000_000_000
+
+// Returns positions that are at or next to round numbers, so that many distances nearly tie.
+fn near_round_numbers(count: Int, size: Int, edit rng: Rng) -> List<Int> {
+  parts = rng.between(3, 10)
+  var points = Set<Int>()
+  while points.size < count {
+    points.add((size / parts * rng.below(parts) + rng.between(-2, 2)).floor_mod(size))
+  }
+
+  points.keys()
+}
+
+// Most readings are off by all that the tolerance allows, which leaves the points little room.
+fn measure_badly(points: [Int], track: Track, tolerance: Int, edit rng: Rng) -> List<Int> {
+  model.measure(points, track).map(distance => {
+    error = [-tolerance, tolerance, rng.between(-tolerance, tolerance)][rng.below(3)]
+    (distance + error).clamp(0, max_length)
+  })
+}
+
+fn expect_found_soon(points: [Int], distances: [Int], track: Track, tolerance: Int) {
+  max_steps = 100_000
+  answer = gaps.rebuild(distances, track, tolerance, max_layouts: 20, max_steps: max_steps)
+  expect answer is :only(_) | :several(_) | :too_many(_)
+
+  var search = gaps.shapes(distances, track, tolerance), shapes = List<List<Int>>()
+  for _ in 0..max_steps {
+    if search.is_finished() { break }
+    if search.step() is some(shape) { shapes.push(shape.points) }
+  }
+
+  expect search.is_finished()
+  expect shapes.any(shape => model.is_similar(shape, points, track, 2 * tolerance))
+}
+
+test "a few points take few steps, however large the numbers are" (seed: Int, is_circle: Bool) {
+  var rng = random.new(seed)
+  size = 10.pow(rng.between(9, 18))
+  track = if is_circle { Track.circle(size) } else { Track.line }
+  for count in 2..=5 {
+    points = near_round_numbers(count, size, edit rng)
+    for tolerance in [1, size / 100, size / 20, size / 10, size / 4, size] {
+      expect_found_soon(points, measure_badly(points, track, tolerance, edit rng), track, tolerance)
+    }
+  }
+}
