@@ -86,7 +86,7 @@ pub fn TolerantSearch.is_finished(self) -> Bool {
   @regions.is_empty()
 }
 
-// Narrows one region, and then splits it, drops it or returns a layout from it.
+// Narrows one region, and then splits it or drops it. Returns its center if that fits.
 pub fn TolerantSearch.step(edit self) -> List<Int>? {
   claim every layout: List<Int> {
     if (old self).has_left(layout) { @has_left(layout) or result == layout }
@@ -112,9 +112,10 @@ pub fn TolerantSearch.step(edit self) -> List<Int>? {
     return center
   }
 
-  choice = pin(center, region) else return center
-  @split(region, choice)
-  none
+  // The center is returned now, though it may come up again. If it waited until it was pinned,
+  // `orient` could drop it, and then a vast region's layouts one by one, with nothing to show.
+  if pin(center, region) is some(choice) { @split(region, choice) }
+  center
 }
 
 fn TolerantSearch.narrow(self, edit region: Region) -> Bool {
