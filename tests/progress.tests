@@ -51,3 +51,10 @@ test "a few points take few steps, however large the numbers are" (seed: Int, is
     }
   }
 }
+
+test "a search of 200 noisy points stops soon after its one step" {
+  var rng = random.new(1)
+  points = model.scatter(200, 1_000_000_000, edit rng)
+  distances = model.measure_noisily(points, :line, 10, edit rng)
+  expect gaps.rebuild(distances, :line, 10, max_steps: 1) is :unfinished([])
+}
