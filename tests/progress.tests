@@ -58,3 +58,13 @@ test "a search of 200 noisy points stops soon after its one step" {
   distances = model.measure_noisily(points, :line, 10, edit rng)
   expect gaps.rebuild(distances, :line, 10, max_steps: 1) is :unfinished([])
 }
+
+// Slow steps would go over stet's limit on a test's work, which is counted and not timed.
+test "no kind of search hides a long job in a step" {
+  size = each(1_000_000, 1_000_000_000)
+  track = each(Track.line, Track.circle(size))
+  tolerance = each(0, 1)
+  var rng = random.new(1)
+  distances = model.measure_noisily(model.scatter(250, size, edit rng), track, tolerance, edit rng)
+  expect gaps.rebuild(distances, track, tolerance, max_steps: 5) is not :no_fit
+}
