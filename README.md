@@ -54,7 +54,7 @@ These are rough times for randomly placed points.
 | 10 points on a circle of 10,000, within 10 | 0.02 s |
 | 10 points on a circle of 10,000, within 50 | Seconds |
 
-The time grows exponentially once the distances, widened by the tolerance, cover much of the track. A circle gets there far sooner than a line: 20 exact points on a circle of 200 are already slow. So set `max_steps` for input that you don't control, and limit its size too: under a tolerance, one step can take seconds with 50 or more points. Memory grows with the square of the number of points, or faster under a tolerance, and an iterator remembers each layout that it has yielded.
+The time grows exponentially once the distances, widened by the tolerance, cover much of the track. A circle gets there far sooner than a line: 20 exact points on a circle of 200 are already slow. So set `max_steps` for input that you don't control, and limit its size too: under a tolerance, a step's time grows with the cube of the number of points, from about 10 ms at 200 to a second at 1,000. Memory grows with the square of the number of points, or faster under a tolerance, and an iterator remembers each layout that it has yielded.
 
 ## What's proved
 These hold for every input, on a line or a circle, with or without a tolerance. They cover the calls that return.

@@ -47,7 +47,7 @@ test "the work doesn't grow with the unit of measurement" {
   var rng = random.new(each(0..3))
   points = model.scatter(12, 100_000, edit rng).map(at => at * unit)
   distances = model.measure_noisily(points, track, 20 * unit, edit rng)
-  expect gaps.rebuild(distances, track, 20 * unit, max_layouts: 5, max_steps: 300) is :too_many(_)
+  expect gaps.rebuild(distances, track, 20 * unit, max_layouts: 5, max_steps: 400) is :too_many(_)
 }
 
 test "four points that fit in many ways are found without trying each position" {

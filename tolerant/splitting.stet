@@ -86,14 +86,25 @@ pub fn TolerantSearch.is_finished(self) -> Bool {
   @regions.is_empty()
 }
 
-// Narrows one region, and then splits it or drops it. Returns its center if that fits.
+// Narrows one region by a round, and splits it once it has settled. That can take thousands of
+// rounds, so each is a step of its own. Returns a layout if it comes across one.
 pub fn TolerantSearch.step(edit self) -> List<Int>? {
   claim every layout: List<Int> {
     if (old self).has_left(layout) { @has_left(layout) or result == layout }
   }
 
   var region = try @regions.pop()
-  if not @narrow(edit region) { return none }
+
+  // A change by `orient` alone doesn't earn another round, since each might gain only 1.
+  orient(edit region, @track)
+  match @windows.narrow(edit region) {
+    :empty => return none
+    :shrunk => {
+      @regions.push(region)
+      return none
+    }
+    :settled => {}
+  }
 
   center = region.center()
   if @covered.similar_to(center) is some(layout) {
@@ -118,40 +129,26 @@ pub fn TolerantSearch.step(edit self) -> List<Int>? {
   center
 }
 
-fn TolerantSearch.narrow(self, edit region: Region) -> Bool {
-  claim every layout: List<Int> {
-    if @is_seeking(layout) and (old region).has(layout) { result and region.has(layout) }
-  }
-
-  orient(edit region, @track)
-  if not @windows.narrow(edit region) { return false }
-
-  // This isn't repeated until nothing changes, since each round might gain only 1.
-  not orient(edit region, @track) or @windows.narrow(edit region)
-}
-
 // Leaves out most mirror images and rotations, and keeps at least one orientation of each layout.
-// Returns whether that changed the region.
-fn orient(edit region: Region, track: Track) -> ignorable Bool {
+fn orient(edit region: Region, track: Track) {
   claim every layout: List<Int> {
     if is_oriented(layout, track) and (old region).has(layout) { region.has(layout) }
   }
 
   last = region.point_count - 1
   var gaps = List.filled_by(last, from => Arc { from, to: from + 1 })
-  :circle(circumference) = track else return keep_in_order(gaps[0], gaps[last - 1], edit region)
+  :circle(circumference) = track else {
+    keep_in_order(gaps[0], gaps[last - 1], edit region)
+    return
+  }
 
   // A circle can start with its smallest gap, and go on toward the smaller of that gap's neighbors.
   gaps.push(Arc { from: last, to: 0, wrap: circumference })
-  var changed = keep_in_order(gaps[1], gaps[last], edit region)
-  for gap in gaps[1..] {
-    if keep_in_order(gaps[0], gap, edit region) { changed = true }
-  }
-
-  changed
+  keep_in_order(gaps[1], gaps[last], edit region)
+  for gap in gaps[1..] { keep_in_order(gaps[0], gap, edit region) }
 }
 
-fn keep_in_order(shorter: Arc, longer: Arc, edit region: Region) -> Bool {
+fn keep_in_order(shorter: Arc, longer: Arc, edit region: Region) {
   claim every layout: List<Int> {
     if shorter.length_in(layout) <= longer.length_in(layout) and (old region).has(layout) {
       region.has(layout)
@@ -159,8 +156,8 @@ fn keep_in_order(shorter: Arc, longer: Arc, edit region: Region) -> Bool {
   }
 
   lengths = Span { low: shorter.lengths(region).low, high: longer.lengths(region).high }
-  changed_shorter = shorter.limit(edit region, lengths)
-  longer.limit(edit region, lengths) or changed_shorter
+  shorter.limit(edit region, lengths)
+  longer.limit(edit region, lengths)
 }
 
 // Chooses a place, as wide as one window, for a point that has more room than that.

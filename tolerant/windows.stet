@@ -110,39 +110,42 @@ fn forward_arcs(point_count: Int) -> List<Arc> {
   arcs
 }
 
-// Shrinks a region, and keeps every layout in it that fits. Returns false if it finds that none do.
-pub fn Windows.narrow(self, edit region: Region) -> Bool {
+pub type Narrowing =
+  // No layout in the region fits.
+  | empty
+  // Another round may shrink it further.
+  | shrunk
+  // The region is tightened, and each arc can have a window of its own.
+  | settled
+
+// Shrinks a region by one round, and keeps every layout in it that fits. A round only counts as
+// shrinking if it moves a bound to the end of a window, so the number of rounds doesn't depend on
+// the unit.
+pub fn Windows.narrow(self, edit region: Region) -> Narrowing {
   claim region.point_count == old region.point_count
   claim every layout: List<Int> {
-    if @admit(layout) and (old region).has(layout) { result and region.has(layout) }
+    if @admit(layout) and (old region).has(layout) { result is not :empty and region.has(layout) }
   }
 
-  loop {
+  if not region.tighten() { return :empty }
+  var ranks = @arcs.map(arc => @overlapping(arc.lengths(region)))
+  if not narrow_ranks(edit ranks) { return :empty }
+
+  var changed = false
+  for i, arc in @arcs {
     invariant every layout: List<Int> {
-      if @admit(layout) and (old region).has(layout) { region.has(layout) }
-    }
-
-    if not region.tighten() { return false }
-    var ranks = @arcs.map(arc => @overlapping(arc.lengths(region)))
-
-    if not narrow_ranks(edit ranks) { return false }
-
-    var changed = false
-    for i, arc in @arcs {
-      invariant every layout: List<Int> {
-        if @admit(layout) and (old region).has(layout) {
-          region.has(layout) and any taken: List<Int> {
-            is_placing(taken, lengths_of(@arcs, layout), @spans) and is_assignment(taken, ranks)
-          }
+      if @admit(layout) and (old region).has(layout) {
+        region.has(layout) and any taken: List<Int> {
+          is_placing(taken, lengths_of(@arcs, layout), @spans) and is_assignment(taken, ranks)
         }
       }
-
-      lengths = Span { low: @spans[ranks[i].low].low, high: @spans[ranks[i].high].high }
-      if arc.limit(edit region, lengths) { changed = true }
     }
 
-    if not changed { return true }
+    lengths = Span { low: @spans[ranks[i].low].low, high: @spans[ranks[i].high].high }
+    if arc.limit(edit region, lengths) { changed = true }
   }
+
+  if changed { :shrunk } else { :settled }
 }
 
 // Returns the ranks of the windows that hold any of these lengths.
