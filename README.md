@@ -61,7 +61,8 @@ These hold for every input, on a line or a circle, with or without a tolerance. 
 - A layout pairs each distance that you gave with one pair of its points, and uses each pair exactly once.
 - No layout is reported twice, even mirrored or rotated.
 - If `rebuild` answers `:no_fit`, `:only` or `:several`, every layout that fits is in the answer, or its mirror image or a rotation is. So it never answers `:only` when different layouts fit.
-- It answers `:too_many` only if another layout fits besides the `max_layouts` that it gives, and `:unfinished` only if you set `max_steps`.
+- It answers `:too_many` only if another layout fits besides the `max_layouts` that it gives.
+- It takes at most `max_steps` steps, and answers `:unfinished` only once it has taken them all.
 - Once the iterator from `layouts` is finished, it has yielded every layout that fits, in one orientation.
 - If a design `is_known_shortest`, there's no shorter line, or smaller circle, on which as many points repeat no distance.
 - A call fails with `InvalidInput` exactly when its input is invalid, as described above. For a design, that's unless it has from 1 to 10^9 points.
@@ -75,6 +76,7 @@ The claims are in gaps.stet and search.stet, and the lemmas behind them are in t
 ## What's only tested
 - That `shapes` skips just the variations, and all of them. It's compared with brute force on small inputs, and has to find hidden layouts in larger ones. What it does yield is proved to fit, as above.
 - That the calls end and don't panic, as they would if one of those two checks failed.
-- That a search stops early only once its `max_steps` have run out, and how short a design is when it isn't known to be the shortest.
+- That a step is short, and that larger numbers don't take more steps.
+- That a design's search stops early only once its `max_steps` have run out, and how short a design is when it isn't known to be the shortest.
 - That the smaller distance gets the closer pair, when there's a choice.
 - Which kind of `InvalidInput` a call fails with.

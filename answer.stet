@@ -38,6 +38,8 @@ internal fn gather(edit search: Search, max_layouts: Size, max_steps: Size?) -> 
   }
 
   claim respects_limits(result, max_layouts, max_steps)
+  claim if max_steps is some(most) { Search.step.calls.size <= most }
+  claim if result is :unfinished(_) { max_steps == Search.step.calls.size }
   claim if result is :too_many(_) {
     any extra: Layout {
       may_report(extra, search.measured)

@@ -41,6 +41,10 @@ pub fn rebuild(
   claim if succeeds { layouts_in(result).all_distinct(layout => layout.points) }
   claim if succeeds { respects_limits(result, max_layouts, max_steps) }
 
+  // It never takes more steps than it was allowed, and never gives up with any left.
+  claim if max_steps is some(most) { Search.step.calls.size <= most }
+  claim if succeeds and result is :unfinished(_) { max_steps == Search.step.calls.size }
+
   // An answer that looks complete has every layout that fits, in some orientation.
   claim if succeeds and is_complete(result) {
     every layout: Layout {
