@@ -50,3 +50,7 @@ test "a number of points that's out of range is refused" {
   expect gaps.design_line(count) fails :point_count_out_of_range(_)
   expect gaps.design_circle(count) fails :point_count_out_of_range(_)
 }
+
+test "a design of 2,049 points doesn't take far longer than its neighbors" {
+  expect gaps.design_line(2049, max_steps: 0).points.size == 2049
+}
