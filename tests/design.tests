@@ -54,3 +54,13 @@ test "a number of points that's out of range is refused" {
 test "a design of 2,049 points doesn't take far longer than its neighbors" {
   expect gaps.design_line(2049, max_steps: 0).points.size == 2049
 }
+
+// The construction differs for each kind of prime power. A slow one would go over stet's limit on a
+// test's work, which is counted and not timed.
+test "every kind of size is quick to construct" {
+  prime = each(2, 3, 5, 7, 11, 13, 47, 2999)
+  var power = prime
+  while power * prime < 3200 { power *= prime }
+  design = gaps.design_circle(power + 1, max_steps: 0)
+  expect design.points.size == power + 1 and design.length() == power * power + power + 1
+}
