@@ -3,6 +3,7 @@
 // stretches of such a circle.
 
 import ./distinct { has_no_repeats }
+import ./field { Field }
 
 // The points ascend from 0.
 pub data PerfectCircle { circumference: Int, points: List<Int> }
@@ -50,56 +51,58 @@ fn as_prime_power(number: Int) -> (Int, Int)? {
   if rest == 1 { (prime, exponent) } else { none }
 }
 
-// Any primitive polynomial of degree 3 * exponent gives a perfect circle. They're common, so this
-// tries each polynomial in turn and tests what comes out.
+// Any primitive cubic over the field gives a perfect circle. They're common, so this tries each
+// cubic in turn and tests what comes out.
 fn construct(prime: Int, exponent: Int) -> PerfectCircle {
   order = prime.pow(exponent)
   circumference = order * order + order + 1
 
-  // The coefficients are this number's digits. A single digit never works.
-  var code = prime
-  loop {
-    code += 1
-    if code % prime == 0 { continue }
-    points = common_zeros(digits(code, prime), prime, exponent, circumference)
-    if points.size == order + 1 and has_no_repeats(points, :circle(circumference)) {
-      return PerfectCircle { circumference, points }
+  // `has_no_repeats` takes this much memory. Running out now is better than in an hour.
+  _ = List.filled(circumference, false)
+
+  field = Field.new(prime, exponent)
+  for a in 0..order {
+    for b in 1..order {
+      for c in 1..order {
+        cubic = Cubic { a, b, c }
+        if cubic.has_root(field) { continue }
+        points = cubic.zeros(field, circumference)
+        if points.size == order + 1 and has_no_repeats(points, :circle(circumference)) {
+          return PerfectCircle { circumference, points }
+        }
+      }
     }
   }
+
+  panic("every finite field has a primitive cubic")
 }
 
-// Winds a linear recurrence modulo `prime` around the circle `laps` times, and returns the
-// positions where it's zero on every lap, measured from the first of them.
-fn common_zeros(coefficients: [Int], prime: Int, laps: Int, circumference: Int) -> List<Int> {
-  var terms = Deque<Int>(), is_zero = List.filled(circumference, true)
-  for i in 0..3 * laps {
-    terms.push_back(if i == 0 { 1 } else { 0 })
+// The equation x^3 = ax^2 + bx + c, or the recurrence that has those coefficients.
+type Cubic { a: Int, b: Int, c: Int }
+
+fn Cubic.next_term(self, field: Field, first: Int, second: Int, third: Int) -> Int {
+  field.sum(
+    field.product(@a, third),
+    field.sum(field.product(@b, second), field.product(@c, first)),
+  )
+}
+
+fn Cubic.has_root(self, field: Field) -> Bool {
+  for x in 1..field.size {
+    square = field.product(x, x)
+    if @next_term(field, 1, x, square) == field.product(square, x) { return true }
   }
 
-  for _ in 0..laps {
-    for position in 0..circumference {
-      var sum = 0
-      for i, coefficient in coefficients { sum += coefficient * terms[i] }
-      if terms.pop_front() != 0 { is_zero[position] = false }
-      terms.push_back(sum % prime)
-    }
-  }
+  false
+}
 
-  var zeros = List<Int>()
+// Returns the positions at which the recurrence is zero, starting with 0 and 1.
+fn Cubic.zeros(self, field: Field, circumference: Int) -> List<Int> {
+  var zeros = List<Int>(), terms = (0, 0, 1)
   for position in 0..circumference {
-    if is_zero[position] { zeros.push(position) }
+    if terms.0 == 0 { zeros.push(position) }
+    terms = (terms.1, terms.2, @next_term(field, terms.0, terms.1, terms.2))
   }
 
-  zeros.map(position => position - zeros[0])
-}
-
-// The least significant digit comes first.
-fn digits(number: Int, base: Int) -> List<Int> {
-  var found = List<Int>(), rest = number
-  while rest > 0 {
-    found.push(rest % base)
-    rest /= base
-  }
-
-  found
+  zeros
 }
