@@ -34,7 +34,7 @@ Give one distance for each pair of points, in any order. Each call also takes a 
 |-|-|
 | `rebuild` | One of the five answers above. It's `:too_many` past `max_layouts`, which defaults to 100, and `:unfinished` past `max_steps`, which defaults to no limit. |
 | `layouts` | An iterator over every layout that fits. To stop at a deadline, drive it with `step()` and `is_finished()`. |
-| `shapes` | The same, without the many small variations that a tolerance allows. It skips a layout if each two of its points are as far apart as in an earlier one, give or take twice the tolerance. |
+| `shapes` | The same, without the many small variations that a tolerance allows. It skips a layout if each two of its points are as far apart as in an earlier one, give or take twice the tolerance. On a circle, they're measured the same way around in both. |
 
 A layout's `points` are different whole numbers that ascend from 0. Of its mirror images and rotations, you get the one that's first in dictionary order. `pairs[k]` has the indexes of the two points that explain your `distances[k]`, and their distance in the layout.
 

@@ -28,3 +28,9 @@ test "each layout that fits is similar to a shape, and no two shapes are" (
     expect if shapes.has(points) { similar == 1 } else { similar >= 1 }
   }
 }
+
+// The distances are 3, 5, 8 and 5, 8, 12. But the last point is 13 ahead, and 12 only going back.
+test "on a circle, a variation is measured the same way around" {
+  expect gaps.shapes([3, 6, 10], :circle(25), 2).map(layout => layout.points)
+    == [[0, 3, 8], [0, 5, 13]]
+}
