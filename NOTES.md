@@ -4,6 +4,8 @@
 - **What is a distance on a circle?** The spec gives each pair one distance, so it's taken to be the shorter way around. Those distances don't determine the circumference, so the caller supplies it.
 - **May two points share a position?** It's assumed that they may not. So a distance of 0 fits only with a tolerance.
 - **Which layouts count as different under a tolerance?** Positions are whole numbers, like the distances, and moving a point by 1 makes another layout. So a tolerance seldom leaves just one.
+- **How many points should a design accept?** The spec gives no limit, so it takes up to 10^9. But it needs about a byte for each unit of length, which is 10 GB for 100,000 points, and running out of memory stops the caller's program. A lower limit would give `InvalidInput` instead, and refuse some designs that a large machine could make.
+- **Should `rebuild` limit its steps by default?** It doesn't, so it never gives up unless it's asked to. But some small inputs, such as 30 evenly spaced points on two thirds of a circle, then look like a hang. A default limit would answer `:unfinished` for those, and for some that would have finished.
 
 ## Rules that must always hold
 1. A layout pairs each of my distances, repeats included, with its own pair of points, within the tolerance, and has no pair left over.
@@ -18,5 +20,4 @@
 - A distance that's more than half of a circle, even allowing for the tolerance, isn't invalid input. Nothing fits it.
 - Layouts come in the order that the search finds them, which is the same on every run. They aren't ranked by how closely they fit.
 - If distances could be paired in several ways, the smaller distance gets the closer pair.
-- A design is refused unless it has from 1 to 10^9 points. Memory runs out well before that, since it takes about a byte for each unit of length.
-- A design's `max_steps` doesn't cover constructing the first layout, so even 0 steps gives one.
+- Even 0 steps give a design.

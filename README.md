@@ -38,10 +38,12 @@ Give one distance for each pair of points, in any order. Each call also takes a 
 
 A layout's `points` are different whole numbers that ascend from 0. Of its mirror images and rotations, you get the one that's first in dictionary order. `pairs[k]` has the indexes of the two points that explain your `distances[k]`, and their distance in the layout.
 
-A call fails with `InvalidInput` if a number is negative or over 10^18, if a circumference is 0, or if the number of distances isn't n(n - 1)/2 for any n.
+A call fails with `InvalidInput` if a distance, the tolerance or the circumference is negative or over 10^18, if the circumference is 0, or if the number of distances isn't n(n - 1)/2 for any n. `max_layouts` and `max_steps` are `Size`s, from 0 to 2^56. Passing any other Int panics, so check one that comes from outside with `Size.of`.
 
 ## Designing
 `design_line(point_count)` searches for a short line, and `design_circle(point_count)` for a small circle. The design has `points`, a `track` and a `length()`. Its `is_known_shortest` is false if `max_steps` ran out before everything shorter was ruled out. The default takes a second or two, and settles up to 11 points on a line and 10 on a circle.
+
+Limit a `point_count` that you don't control. The first layout is constructed whatever `max_steps` is, and its time and memory grow with the square of the number of points: about 1 s and 100 MB for 10,000, and 40 s and 2.5 GB for 50,000. Up to 10^9 points are accepted, and if memory runs out, the program stops.
 
 ## Speed
 These are rough times for randomly placed points.
@@ -50,11 +52,14 @@ These are rough times for randomly placed points.
 |-|-|
 | 1,000 points on a line, exact | 0.5 s |
 | 300 points on a circle of 10^9, exact | 0.3 s |
+| 1,000 points on a circle of 10^9, exact | 15 s |
 | 20 points on a line of 10,000, within 10 | 0.05 s |
+| 200 points on a line of 10^9, within 1 | 30 s |
+| 50 points on a circle of 10^9, within 1 | 8 s |
 | 10 points on a circle of 10,000, within 10 | 0.02 s |
 | 10 points on a circle of 10,000, within 50 | Seconds |
 
-The time grows exponentially once the distances, widened by the tolerance, cover much of the track. A circle gets there far sooner than a line: 20 exact points on a circle of 200 are already slow. So set `max_steps` for input that you don't control, and limit its size too: under a tolerance, a step's time grows with the cube of the number of points, from about 10 ms at 200 to a second at 1,000. Memory grows with the square of the number of points, or faster under a tolerance, and an iterator remembers each layout that it has yielded.
+The time grows exponentially once the distances, widened by the tolerance, cover much of the track. A circle gets there far sooner than a line: 20 exact points on a circle of 200 are already slow. Patterns on a circle can be slow at any scale: 30 evenly spaced points that cover two thirds of it don't finish in three minutes, and 300 points that repeat after half a turn take almost two. So set `max_steps` for input that you don't control, and limit its size too: under a tolerance, a step's time grows with the cube of the number of points, from about 10 ms at 200 to a second at 1,000. Memory grows with the square of the number of points, or faster under a tolerance, and an iterator remembers each layout that it has yielded.
 
 ## What's proved
 These hold for every input, on a line or a circle, with or without a tolerance. They cover the calls that return.
