@@ -11,6 +11,8 @@ import ./core/track as tracks
 import ./design/design
 import ./search as searches
 
+pub type Counts = measurements.Counts
+
 pub type Track = tracks.Track
 pub type InvalidInput = measurements.InvalidInput
 pub type Layout = pairing.Layout
@@ -33,7 +35,7 @@ pub fn rebuild(
   max_layouts: Size = 100,
   max_steps: Size? = none,
 ) -> Answer fails InvalidInput {
-  claim succeeds == is_valid_input(distances, track, tolerance)
+  claim succeeds == is_valid_input(distances, track, tolerance, none)
   claim if succeeds {
     every layout in layouts_in(result) { is_reportable(layout, distances, track, tolerance) }
   }
@@ -83,8 +85,11 @@ pub fn rebuild(
 // Yields the same layouts as `rebuild`, one at a time and with no limit.
 pub fn layouts(distances: [Int], track: Track = :line, tolerance: Int = 0) -> Search
     fails InvalidInput {
-  claim succeeds == is_valid_input(distances, track, tolerance)
-  claim if succeeds { result.measured.is_exactly(distances, track, tolerance) }
+  claim succeeds == is_valid_input(distances, track, tolerance, none)
+  claim if succeeds {
+    result.measured.is_exactly(distances, track, tolerance, none)
+  }
+
   claim if succeeds { result.reported.is_empty() and result.variations is :keep }
 
   Search.new(Measurements.new(distances, track, tolerance), :keep)
@@ -94,8 +99,10 @@ pub fn layouts(distances: [Int], track: Track = :line, tolerance: Int = 0) -> Se
 // offset between two points differs by more than twice the tolerance.
 pub fn shapes(distances: [Int], track: Track = :line, tolerance: Int = 0) -> Search
     fails InvalidInput {
-  claim succeeds == is_valid_input(distances, track, tolerance)
-  claim if succeeds { result.measured.is_exactly(distances, track, tolerance) }
+  claim succeeds == is_valid_input(distances, track, tolerance, none)
+  claim if succeeds {
+    result.measured.is_exactly(distances, track, tolerance, none)
+  }
 
   Search.new(Measurements.new(distances, track, tolerance), :skip)
 }
