@@ -50,7 +50,7 @@ pub fn rebuild(
   // An answer that looks complete has every layout that fits, in some orientation.
   claim if succeeds and is_complete(result) {
     every layout: Layout {
-      if pairing.explains(layout, distances, track, tolerance) {
+      if pairing.explains(layout, distances, track, tolerance, none) {
         any found in layouts_in(result) {
           symmetry.is_orientation_of(found.points, layout.points, track)
         }
@@ -130,7 +130,7 @@ pub fn design_circle(point_count: Int, max_steps: Size = default_design_steps) -
 
 // Whether the layout fits, and is the first of its orientations.
 spec fn is_reportable(layout: Layout, distances: [Int], track: Track, tolerance: Int) -> Bool {
-  pairing.explains(layout, distances, track, tolerance)
+  pairing.explains(layout, distances, track, tolerance, none)
     and symmetry.comes_first(layout.points, track)
 }
 

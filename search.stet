@@ -5,7 +5,7 @@ part proofs/search
 import ./core/distances {
   exact_fit, fits, fitting_points_are_on_track, has_exactly, orientation_fits,
 }
-import ./core/layout { Layout, explaining_layout_fits, explains, fit }
+import ./core/layout { Layout, explaining_layout_fits, fit, is_in_order, is_solution }
 import ./core/measurements { Measurements }
 import ./core/symmetry {
   canonical, comes_first, is_its_own_orientation, is_orientation_of, orientations_compose,
@@ -128,11 +128,9 @@ pub spec fn reports_only(found: Layout?, before: Search, after: Search) -> Bool 
 }
 
 pub spec fn may_report(layout: Layout, measured: Measurements) -> Bool {
-  is_solution(layout, measured) and comes_first(layout.points, measured.track)
-}
-
-pub spec fn is_solution(layout: Layout, measured: Measurements) -> Bool {
-  explains(layout, measured.distances, measured.track, measured.tolerance)
+  is_solution(layout, measured)
+    and comes_first(layout.points, measured.track)
+    and is_in_order(layout.unmeasured)
 }
 
 // Whether every layout that fits is one of these, or a mirror image or a rotation of one.

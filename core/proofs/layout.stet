@@ -3,10 +3,10 @@
 part of layout
 
 pub proof fn explaining_layout_fits(layout: Layout, measured: Measurements) {
-  require explains(layout, measured.distances, measured.track, measured.tolerance)
+  require is_solution(layout, measured)
   claim fits(layout.points, measured)
 
-  (pairs, points, track) = (layout.pairs, layout.points, measured.track)
+  (pairs, points, track) = (layout.pairs + layout.unmeasured, layout.points, measured.track)
   actual = pairs.map(pair => pair.distance)
   prove every distance in actual + distances_of(points, track) {
     actual.count_of(distance) == pairs_at(distance, points, track)
