@@ -92,19 +92,19 @@ fn raise_low_ends(edit spans: [Span]) -> Bool {
 }
 
 // A rank that's in the set links to itself, and one that was removed links to a later one.
-type RankSet { links: List<Int> }
+pub type RankSet { links: List<Int> }
   claim every rank, link in @links {
     link >= rank and every skipped in rank..link { not @has(skipped) }
   }
 
 // `last` must never be removed, so that every search ends.
-fn RankSet.up_to(last: Int) -> RankSet {
+pub fn RankSet.up_to(last: Int) -> RankSet {
   claim every rank: Int { result.has(rank) == (0 <= rank <= last) }
 
   RankSet { links: List.filled_by(last + 1, rank => rank) }
 }
 
-fn RankSet.first_from(edit self, start: Int) -> Int {
+pub fn RankSet.first_from(edit self, start: Int) -> Int {
   claim every rank: Int { @has(rank) == (old self).has(rank) }
   claim 0 <= start <= result and @has(result) and every rank in start..result { not @has(rank) }
 
@@ -119,7 +119,7 @@ fn RankSet.first_from(edit self, start: Int) -> Int {
   rank
 }
 
-fn RankSet.remove_range(edit self, first: Int, last: Int) {
+pub fn RankSet.remove_range(edit self, first: Int, last: Int) {
   claim every rank: Int {
     @has(rank) == ((old self).has(rank) and not (first <= rank <= last))
   }
@@ -133,7 +133,7 @@ fn RankSet.remove_range(edit self, first: Int, last: Int) {
   }
 }
 
-spec fn RankSet.has(self, rank: Int) -> Bool { @links.get(rank) == rank }
+pub spec fn RankSet.has(self, rank: Int) -> Bool { @links.get(rank) == rank }
 
 // Whether `ranks` gives each span a different rank inside it.
 pub spec fn is_assignment(ranks: [Int], spans: [Span]) -> Bool {

@@ -1,0 +1,40 @@
+type Small = Int where 0 <= it < 12
+
+// Returns how many of the distances can have a pair each, by trying every way.
+fn most_matched(distances: [Int], pairs: [Span], tolerance: Int) -> Int {
+  distance = distances.first() else return 0
+  var most = most_matched(distances[1..], pairs, tolerance)
+  for i, pair in pairs {
+    if not (pair.low - tolerance <= distance <= pair.high + tolerance) { continue }
+    most = max(most, 1 + most_matched(distances[1..], pairs[..i] + pairs[i + 1..], tolerance))
+  }
+
+  most
+}
+
+test "a reading is left over just if as many can be matched without it" (
+  given: [Small; 6],
+  ends: [(Small, Small); 6],
+  is_exact: Bool,
+) {
+  tolerance = if is_exact { 0 } else { 1 }
+  readings = Readings.new(Measurements.new(given.map(small => Int(small)), :line, tolerance))
+  all = readings.distances
+  for count in 0..=6 {
+    pairs = ends[..count].map(((low, width)) => Span { low, high: low + width / 3 })
+    most = most_matched(all, pairs, tolerance)
+    spare = List
+      .filled_by(6, i => i)
+      .filter(i => most_matched(all[..i] + all[i + 1..], pairs, tolerance) == most)
+
+    left = readings.left_by(pairs)
+    expect left.distances == spare.map(i => all[i])
+    expect left.distances.size - pairs.count(pair => left.meet(pair)) == 6 - most
+  }
+}
+
+test "a pair meets a reading up to both ends of the tolerance" {
+  readings = Readings.new(Measurements.new([10], :line, 2))
+  expect [6, 7, 12, 13].map(low => readings.meet(Span { low, high: low + 1 }))
+    == [false, true, true, false]
+}
