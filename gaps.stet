@@ -25,7 +25,8 @@ pub type Design = design.Design
 pub const default_design_steps = 50_000_000
 
 // Finds the layouts whose pairs of points have these distances, which may be in any order.
-// Each may be off by up to `tolerance`, either way.
+// Each may be off by up to `tolerance`, either way. If `point_count` is stated, up to
+// `point_count - 2` distances may be missing, and each layout lists those pairs as unmeasured.
 //
 // Some inputs take exponential time, so set `max_steps` if the call has to end soon.
 pub fn rebuild(
@@ -34,10 +35,17 @@ pub fn rebuild(
   tolerance: Int = 0,
   max_layouts: Size = 100,
   max_steps: Size? = none,
+  point_count: Int? = none,
 ) -> Answer fails InvalidInput {
-  claim succeeds == is_valid_input(distances, track, tolerance, none)
+  claim succeeds == is_valid_input(distances, track, tolerance, point_count)
   claim if succeeds {
-    every layout in layouts_in(result) { is_reportable(layout, distances, track, tolerance) }
+    every layout in layouts_in(result) {
+      is_reportable(layout, distances, track, tolerance, point_count)
+    }
+  }
+
+  claim if succeeds {
+    every layout in layouts_in(result) { pairing.is_in_order(layout.unmeasured) }
   }
 
   claim if succeeds { layouts_in(result).all_distinct(layout => layout.points) }
@@ -50,7 +58,7 @@ pub fn rebuild(
   // An answer that looks complete has every layout that fits, in some orientation.
   claim if succeeds and is_complete(result) {
     every layout: Layout {
-      if pairing.explains(layout, distances, track, tolerance, none) {
+      if pairing.explains(layout, distances, track, tolerance, point_count) {
         any found in layouts_in(result) {
           symmetry.is_orientation_of(found.points, layout.points, track)
         }
@@ -61,18 +69,21 @@ pub fn rebuild(
   // Nobody is told that there are more layouts unless there are.
   claim if succeeds and result is :too_many(first) {
     any extra: Layout {
-      is_reportable(extra, distances, track, tolerance)
+      is_reportable(extra, distances, track, tolerance, point_count)
         and every found in first { found.points != extra.points }
     }
   }
 
   // When different layouts fit, none is presented as the only answer.
-  claim if succeeds and are_ambiguous(distances, track, tolerance) { result is not :only(_) }
+  claim if succeeds and are_ambiguous(distances, track, tolerance, point_count) {
+    result is not :only(_)
+  }
 
-  var search = layouts(distances, track, tolerance)
+  var search = layouts(distances, track, tolerance, point_count)
   gathered = answer.gather(edit search, max_layouts, max_steps)
   prove every layout: Layout {
-    if gathered is :only(found) and is_reportable(layout, distances, track, tolerance) {
+    if gathered is :only(found)
+        and is_reportable(layout, distances, track, tolerance, point_count) {
       layout.points == found.points
     }
   } by {
@@ -83,28 +94,36 @@ pub fn rebuild(
 }
 
 // Yields the same layouts as `rebuild`, one at a time and with no limit.
-pub fn layouts(distances: [Int], track: Track = :line, tolerance: Int = 0) -> Search
-    fails InvalidInput {
-  claim succeeds == is_valid_input(distances, track, tolerance, none)
+pub fn layouts(
+  distances: [Int],
+  track: Track = :line,
+  tolerance: Int = 0,
+  point_count: Int? = none,
+) -> Search fails InvalidInput {
+  claim succeeds == is_valid_input(distances, track, tolerance, point_count)
   claim if succeeds {
-    result.measured.is_exactly(distances, track, tolerance, none)
+    result.measured.is_exactly(distances, track, tolerance, point_count)
   }
 
   claim if succeeds { result.reported.is_empty() and result.variations is :keep }
 
-  Search.new(Measurements.new(distances, track, tolerance), :keep)
+  Search.new(Measurements.new(distances, track, tolerance, point_count), :keep)
 }
 
 // Like `layouts`, but skips each layout that is just a variation on an earlier one, meaning that no
 // offset between two points differs by more than twice the tolerance.
-pub fn shapes(distances: [Int], track: Track = :line, tolerance: Int = 0) -> Search
-    fails InvalidInput {
-  claim succeeds == is_valid_input(distances, track, tolerance, none)
+pub fn shapes(
+  distances: [Int],
+  track: Track = :line,
+  tolerance: Int = 0,
+  point_count: Int? = none,
+) -> Search fails InvalidInput {
+  claim succeeds == is_valid_input(distances, track, tolerance, point_count)
   claim if succeeds {
-    result.measured.is_exactly(distances, track, tolerance, none)
+    result.measured.is_exactly(distances, track, tolerance, point_count)
   }
 
-  Search.new(Measurements.new(distances, track, tolerance), :skip)
+  Search.new(Measurements.new(distances, track, tolerance, point_count), :skip)
 }
 
 // Searches for a short line of this many points whose distances are all different. There's always a
@@ -129,17 +148,23 @@ pub fn design_circle(point_count: Int, max_steps: Size = default_design_steps) -
 }
 
 // Whether the layout fits, and is the first of its orientations.
-spec fn is_reportable(layout: Layout, distances: [Int], track: Track, tolerance: Int) -> Bool {
-  pairing.explains(layout, distances, track, tolerance, none)
+spec fn is_reportable(
+  layout: Layout,
+  distances: [Int],
+  track: Track,
+  tolerance: Int,
+  point_count: Int?,
+) -> Bool {
+  pairing.explains(layout, distances, track, tolerance, point_count)
     and symmetry.comes_first(layout.points, track)
 }
 
-spec fn are_ambiguous(distances: [Int], track: Track, tolerance: Int) -> Bool {
+spec fn are_ambiguous(distances: [Int], track: Track, tolerance: Int, point_count: Int?) -> Bool {
   any one: Layout {
     any other: Layout {
       one.points != other.points
-        and is_reportable(one, distances, track, tolerance)
-        and is_reportable(other, distances, track, tolerance)
+        and is_reportable(one, distances, track, tolerance, point_count)
+        and is_reportable(other, distances, track, tolerance, point_count)
     }
   }
 }

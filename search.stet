@@ -13,9 +13,14 @@ import ./core/symmetry {
 import ./core/track { Track }
 import ./exact/circle { CircleSearch, is_anchored, some_rotation_is_anchored }
 import ./exact/line { LineSearch }
+import ./incomplete/incomplete { IncompleteSearch }
 import ./tolerant/splitting { TolerantSearch, Variations, is_oriented, some_orientation_is_kept }
 
-type Method = line(LineSearch) | circle(CircleSearch) | tolerant(TolerantSearch)
+type Method =
+  | line(LineSearch)
+  | circle(CircleSearch)
+  | tolerant(TolerantSearch)
+  | incomplete(IncompleteSearch)
 
 // An iterator over the layouts that fit. It works only when it's asked for the next one.
 pub type Search {
@@ -41,6 +46,7 @@ internal fn Search.new(take measured: Measurements, variations: Variations) -> S
   claim result.reported.is_empty()
 
   method = match measured.track {
+    _ if measured.missing > 0 => Method.incomplete(IncompleteSearch.new(measured, variations))
     _ if measured.tolerance > 0 and measured.point_count > 1 =>
       Method.tolerant(TolerantSearch.new(measured, variations))
     :line => Method.line(LineSearch.new(measured))
@@ -67,6 +73,7 @@ pub fn Search.is_finished(self) -> Bool {
     :line(search) => search.is_finished()
     :circle(search) => search.is_finished()
     :tolerant(search) => search.is_finished()
+    :incomplete(search) => search.is_finished()
   }
 }
 
@@ -100,6 +107,7 @@ fn Method.step(edit self) -> List<Int>? {
     :line(search) => search.step()
     :circle(search) => search.step()
     :tolerant(search) => search.step()
+    :incomplete(search) => search.step()
   }
 }
 

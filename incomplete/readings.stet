@@ -2,6 +2,7 @@
 // by a span of the distances that it could have.
 
 import ../core/measurements { Measurements }
+import ../core/track { Track }
 import ../tolerant/ranks { RankSet }
 import ../tolerant/region { Span }
 
@@ -53,4 +54,13 @@ fn Readings.match_with(self, pairs: [Span]) -> List<Int?> {
   }
 
   reaches
+}
+
+// Returns the distances of two points, one of which is ahead of the other by one of these lengths.
+pub fn distances_over(lengths: Span, track: Track) -> Span {
+  :circle(around) = track else return lengths
+  Span {
+    low: min(lengths.low, around - lengths.high),
+    high: min(min(lengths.high, around - lengths.low), around / 2),
+  }
 }

@@ -7,6 +7,7 @@ spec fn Method.has_left(self, points: [Int]) -> Bool {
     :line(search) => search.has_left(points)
     :circle(search) => search.has_left(points)
     :tolerant(search) => search.has_left(points)
+    :incomplete(_) => false
   }
 }
 

@@ -31,6 +31,17 @@ pub fn measure_noisily(points: [Int], track: Track, noise: Int, edit rng: Rng) -
   distances
 }
 
+// Like `measure_noisily`, but loses some of the distances.
+pub fn measure_partly(
+  points: [Int],
+  track: Track,
+  noise: Int,
+  missing: Int,
+  edit rng: Rng,
+) -> List<Int> {
+  copy measure_noisily(points, track, noise, edit rng)[missing..]
+}
+
 // Returns `count` different positions below `size`.
 pub fn scatter(count: Int, size: Int, edit rng: Rng) -> List<Int> {
   var points = Set<Int>()
@@ -76,10 +87,32 @@ pub fn arrangements(count: Int, last: Int) -> List<List<Int>> {
 
 // Returns the layouts that fit, in dictionary order, by trying every arrangement.
 pub fn fitting(count: Int, distances: [Int], track: Track, tolerance: Int) -> List<List<Int>> {
-  last = if track is :circle(around) { around - 1 } else { (distances.max() else 0) + tolerance }
+  longest = (distances.max() else 0) + tolerance
+  last = match track {
+    :circle(around) => around - 1
+    :line if distances.size == count * (count - 1) / 2 => longest
+
+    // Some measured pair has to reach across each gap, or the layout could come apart there.
+    :line => (count - 1) * longest
+  }
+
   arrangements(count, last).filter(points => {
     can_pair(distances, measure(points, track), tolerance) and points == normalized(points, track)
   })
+}
+
+// Returns the least total error of any way to give each distance a pair within the tolerance.
+pub fn least_error(given: [Int], actual: [Int], tolerance: Int) -> Int? {
+  distance = given.first() else return 0
+  var totals = List<Int>()
+  for i, candidate in actual {
+    error = (candidate - distance).abs()
+    if error > tolerance { continue }
+    rest = least_error(given[1..], actual[..i] + actual[i + 1..], tolerance) else continue
+    totals.push(error + rest)
+  }
+
+  totals.min()
 }
 
 // This is general bipartite matching, so it doesn't assume that pairing in sorted order is enough.

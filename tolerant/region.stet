@@ -10,6 +10,8 @@ pub fn Span.width(self) -> Int { @high - @low }
 
 pub spec fn Span.has(self, value: Int) -> Bool { @low <= value <= @high }
 
+pub fn Span.overlaps(self, other: Span) -> Bool { @low <= other.high and other.low <= @high }
+
 pub fn Span.shifted(self, amount: Int) -> Span { Span { low: @low + amount, high: @high + amount } }
 
 // `most[from * point_count + to]` is the most that point `to` can be ahead of point `from`.

@@ -108,12 +108,12 @@ pub fn TolerantSearch.step(edit self) -> List<Int>? {
 
   center = region.center()
   if @covered.similar_to(center) is some(layout) {
-    if @covered.close_in_on(layout, region) is some(choice) { @split(region, choice) }
+    if @covered.close_in_on(layout, region) is some(choice) { split(edit @regions, region, choice) }
     return none
   }
 
   if (@placement(region) else @windows.repair(center, region)) is some(choice) {
-    @split(region, choice)
+    split(edit @regions, region, choice)
     return none
   }
 
@@ -125,12 +125,12 @@ pub fn TolerantSearch.step(edit self) -> List<Int>? {
 
   // The center is returned now, though it may come up again. If it waited until it was pinned,
   // `orient` could drop it, and then a vast region's layouts one by one, with nothing to show.
-  if pin(center, region) is some(choice) { @split(region, choice) }
+  if pin(center, region) is some(choice) { split(edit @regions, region, choice) }
   center
 }
 
 // Leaves out most mirror images and rotations, and keeps at least one orientation of each layout.
-fn orient(edit region: Region, track: Track) {
+pub fn orient(edit region: Region, track: Track) {
   claim every layout: List<Int> {
     if is_oriented(layout, track) and (old region).has(layout) { region.has(layout) }
   }
@@ -182,7 +182,7 @@ fn TolerantSearch.placement(self, region: Region) -> Choice? {
 }
 
 // Chooses the position in `points` for the first point that can still move.
-fn pin(points: [Int], region: Region) -> Choice? {
+pub fn pin(points: [Int], region: Region) -> Choice? {
   claim if result is none and points.size >= region.point_count { region.is_rigid() }
 
   for to, position in points {
@@ -195,10 +195,10 @@ fn pin(points: [Int], region: Region) -> Choice? {
 }
 
 // Queues the parts of a region, so that the chosen one is searched first.
-fn TolerantSearch.split(edit self, region: Region, choice: Choice) {
+pub fn split(edit regions: List<Region>, region: Region, choice: Choice) {
   claim every layout: List<Int> {
-    if (old self).has_left(layout) or (old self).is_seeking(layout) and region.has(layout) {
-      @has_left(layout)
+    if region.has(layout) or any part in old regions { part.has(layout) } {
+      any part in regions { part.has(layout) }
     }
   }
 
@@ -209,14 +209,14 @@ fn TolerantSearch.split(edit self, region: Region, choice: Choice) {
   for done, lengths in parts {
     invariant every layout: List<Int> {
       if region.has(layout) and parts[..done].any(part => part.has(choice.arc.length_in(layout))) {
-        any part in @regions { part.has(layout) }
+        any part in regions { part.has(layout) }
       }
     }
 
     if lengths.width() < 0 { continue }
     var part = region
     choice.arc.limit(edit part, lengths)
-    @regions.push(part)
+    regions.push(part)
   }
 }
 

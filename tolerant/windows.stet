@@ -82,7 +82,7 @@ pub fn Windows.new(measured: Measurements) -> Windows {
   windows
 }
 
-fn forward_arcs(point_count: Int) -> List<Arc> {
+pub fn forward_arcs(point_count: Int) -> List<Arc> {
   claim every arc in result { arc.wrap == 0 }
   claim every layout: List<Int> {
     if layout.size == point_count and ascends(layout) {

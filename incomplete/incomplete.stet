@@ -1,0 +1,105 @@
+// Rebuilds points from a list of distances that has some missing, with or without a tolerance.
+//
+// Like the tolerant search, it splits regions of layouts. But any pair may be unmeasured, so a
+// pair's bounds can't be narrowed to the readings. It works from the other side: each reading still
+// needs a pair, and a region is dropped once too few of its pairs can reach them.
+
+import ../core/measurements { Measurements }
+import ../core/track { Track }
+import ../tolerant/region { Region, Span }
+import ../tolerant/similar { Covered }
+import ../tolerant/splitting { Variations, orient, pin, split }
+import ../tolerant/windows { Arc, Choice, forward_arcs }
+import ./readings { Readings, distances_over }
+
+pub type IncompleteSearch {
+  track: Track,
+  variations: Variations,
+  readings: Readings,
+  arcs: List<Arc>,  // One for each pair of points.
+  regions: List<Region>,
+  covered: Covered,
+}
+
+pub fn IncompleteSearch.new(measured: Measurements, variations: Variations) -> IncompleteSearch {
+  (track, tolerance) = (measured.track, measured.tolerance)
+  length = match track {
+    // Too few are missing to part the ends from each other, and each other point from one of them.
+    :line => 2 * ((measured.distances.max() else panic("not all can be missing")) + tolerance)
+    :circle(circumference) => circumference - 1
+  }
+
+  var regions = List<Region>()
+  if Region.up_to(length, measured.point_count) is some(region) { regions.push(region) }
+  IncompleteSearch {
+    track,
+    variations: if tolerance == 0 { :keep } else { variations },
+    readings: Readings.new(measured),
+    arcs: forward_arcs(measured.point_count),
+    regions,
+    covered: Covered.new(track, 2 * tolerance),
+  }
+}
+
+pub fn IncompleteSearch.is_finished(self) -> Bool { @regions.is_empty() }
+
+// Drops or splits one region. Returns a layout if it comes across one.
+pub fn IncompleteSearch.step(edit self) -> List<Int>? {
+  var region = try @regions.pop()
+  orient(edit region, @track)
+  if not region.tighten() { return none }
+  pairs = @arcs.map(arc => distances_over(arc.lengths(region), @track))
+  left = @readings.left_by(pairs)
+  if pairs.count(pair => left.meet(pair)) < left.distances.size { return none }
+
+  center = region.center()
+  if @covered.similar_to(center) is some(layout) {
+    if @covered.close_in_on(layout, region) is some(choice) { split(edit @regions, region, choice) }
+    return none
+  }
+
+  if @repair(center, pairs, region) is some(choice) {
+    split(edit @regions, region, choice)
+    return none
+  }
+
+  // The center fits. The region may hold other shapes too, so it gets another look.
+  if @variations is :skip {
+    @covered.add(center)
+    @regions.push(region)
+  } else if pin(center, region) is some(choice) {
+    split(edit @regions, region, choice)
+  }
+
+  center
+}
+
+// Returns none if the points fit. Otherwise it returns a choice that leaves them out, by moving a
+// pair to the largest reading that lacks one.
+fn IncompleteSearch.repair(self, points: [Int], pairs: [Span], region: Region) -> Choice? {
+  actual = @arcs.map(arc => {
+    distance = @track.distance(points[arc.to] - points[arc.from])
+    Span { low: distance, high: distance }
+  })
+
+  left = @readings.left_by(actual)
+  if left.distances.is_empty() { return none }
+  spare = List.filled_by(pairs.size, i => i).filter(i => not left.meet(actual[i]))
+  for distance in reverse left.distances {
+    window = Span { low: distance - left.tolerance, high: distance + left.tolerance }
+    i = spare.filter(each => pairs[each].overlaps(window)).max_by(each => pairs[each].high)
+      else continue
+    return Choice { arc: @arcs[i], lengths: lengths_for(window, @arcs[i].lengths(region), @track) }
+  }
+
+  panic("a region that's kept has a pair for each reading")
+}
+
+// Returns lengths that give these distances, and overlap the `possible` ones. On a circle, they may
+// have to go the longer way around.
+fn lengths_for(distances: Span, possible: Span, track: Track) -> Span {
+  :circle(around) = track else return distances
+  short = Span { ..distances, high: min(distances.high, around / 2) }
+  if short.overlaps(possible) { return short }
+  Span { low: around - short.high, high: around - short.low }
+}

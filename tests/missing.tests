@@ -1,0 +1,173 @@
+// Rebuilding from a list that has distances missing.
+
+import gaps { Layout, Pair, Track }
+import random { Rng }
+import ./model
+
+const max_length = 1_000_000_000_000_000_000
+
+fn sorted_layouts(count: Int, distances: [Int], track: Track, tolerance: Int) -> List<Layout> {
+  gaps.layouts(distances, track, tolerance, count).list().sorted_by(layout => layout.points[..])
+}
+
+fn found(
+  count: Int,
+  distances: [Int],
+  track: Track = :line,
+  tolerance: Int = 0,
+) -> List<List<Int>> {
+  sorted_layouts(count, distances, track, tolerance).map(layout => layout.points)
+}
+
+fn unmeasured(layout: Layout) -> List<Int> { layout.unmeasured.map(pair => pair.distance).sorted() }
+
+test "the longest distance may be the one that's missing" {
+  distances = [2, 2, 3, 3, 4, 5, 6, 7, 8]
+  expect gaps.rebuild(distances, point_count: 5) is :only(layout)
+    and layout.points == [0, 2, 4, 7, 10]
+    and layout.unmeasured == [Pair { first: 0, second: 4, distance: 10 }]
+  expect gaps.rebuild(distances) fails :wrong_distance_count(9)
+}
+
+test "two missing distances leave five layouts" {
+  distances = [2, 3, 4, 5, 6, 7, 8, 10]
+  expect found(5, distances)
+    == [[0, 2, 4, 7, 10], [0, 2, 5, 8, 12], [0, 2, 6, 7, 10], [0, 3, 5, 7, 13], [0, 3, 8, 10, 14]]
+  expect sorted_layouts(5, distances, :line, 0).map(unmeasured)
+    == [[2, 3], [3, 12], [1, 4], [2, 13], [11, 14]]
+  expect gaps.rebuild(distances, max_layouts: 5, point_count: 5) is :several([_, _, _, _, _])
+  expect gaps.rebuild(distances, max_layouts: 4, point_count: 5) is :too_many([_, _, _, _])
+  expect gaps.rebuild(distances, max_steps: 1, point_count: 5) is :unfinished(_)
+}
+
+test "two distances of three points go end to end, or one inside the other" {
+  expect found(3, [3, 5]) == [[0, 2, 5], [0, 3, 8]]
+  expect found(3, [3, 5], :circle(12)) == [[0, 2, 5], [0, 3, 7]]
+  expect sorted_layouts(3, [3, 5], :circle(12), 0).map(unmeasured) == [[2], [4]]
+}
+
+test "a line may be longer than any distance that can be given" {
+  expect found(3, [max_length, max_length]) == [[0, max_length, 2 * max_length]]
+}
+
+test "the unmeasured pair is the one that leaves the least error" {
+  (reading, pair) = each(
+    (100, Pair { first: 0, second: 1, distance: 96 }),
+    (97, Pair { first: 1, second: 2, distance: 100 }),
+  )
+
+  layouts = gaps.layouts([reading, 196], :line, 5, 3).filter(one => one.points == [0, 96, 196])
+  expect layouts is [layout] and layout.unmeasured == [pair]
+}
+
+test "pairing the same points another way doesn't make a second layout" {
+  all = found(3, [5, 5], :line, 1)
+  expect all.size == 9 and all[0] == [0, 1, 5] and all[8] == [0, 6, 12]
+}
+
+expect gaps.rebuild([1, 10, 100, 1000, 10_000], point_count: 4) is :no_fit
+expect gaps.rebuild([], point_count: 1) is :only(layout) and layout.points == [0]
+expect gaps.rebuild([1, 2, 3], point_count: 4) fails :too_many_missing(_)
+expect gaps.layouts([], point_count: 2) fails :too_many_missing(_)
+expect gaps.shapes([1, 2, 3], point_count: max_length) fails :too_many_missing(_)
+expect gaps.rebuild([1, 2, 3, 4], point_count: 3) fails :too_many_distances(_)
+expect gaps.rebuild([], point_count: 0) fails :too_few_points(0)
+
+test "stating the count of a complete list changes nothing" (seed: Int, is_circle: Bool) {
+  var rng = random.new(seed)
+  count = rng.between(1, 6)
+  track = if is_circle { Track.circle(40) } else { Track.line }
+  tolerance = rng.between(0, 1)
+  distances = model.measure_noisily(model.scatter(count, 40, edit rng), track, tolerance, edit rng)
+  max_steps = Size(rng.below(200))
+  expect gaps.rebuild(distances, track, tolerance, 10, max_steps, count)
+    == gaps.rebuild(distances, track, tolerance, 10, max_steps)
+
+  shapes = gaps.shapes(distances, track, tolerance, count).list()
+  expect shapes == gaps.shapes(distances, track, tolerance).list()
+  expect shapes.all(shape => shape.unmeasured.is_empty())
+}
+
+test "any two small distances of three points give the model's layouts" {
+  track = each(Track.line, Track.circle(2), Track.circle(9), Track.circle(12))
+  tolerance = each(0..=3)
+  for a in 0..=8 {
+    for b in 0..=a {
+      expect found(3, [a, b], track, tolerance) == model.fitting(3, [a, b], track, tolerance)
+    }
+  }
+}
+
+data Input { count: Int, distances: List<Int>, track: Track, tolerance: Int }
+
+// The noise is sometimes more than the tolerance, so that nothing may fit.
+fn small_input(seed: Int, is_circle: Bool) -> Input {
+  var rng = random.new(seed)
+  count = rng.between(3, if is_circle { 6 } else { 5 })
+  size = rng.between(count, if is_circle { 42 - 4 * count } else { 33 - 5 * count })
+  track = if is_circle { Track.circle(size) } else { Track.line }
+  tolerance = rng.between(0, 2)
+  noise = rng.between(0, tolerance + 1)
+  missing = rng.between(1, count - 2)
+  points = model.scatter(count, size, edit rng)
+  distances = model.measure_partly(points, track, noise, missing, edit rng)
+  Input { count, distances, track, tolerance }
+}
+
+test "a short list gives the model's layouts" (seed: Int, is_circle: Bool) {
+  Input { count, distances, track, tolerance } = small_input(seed, is_circle)
+  expect found(count, distances, track, tolerance)
+    == model.fitting(count, distances, track, tolerance)
+}
+
+test "each layout of a short list is similar to a shape, and no two shapes are" (
+  seed: Int,
+  is_circle: Bool,
+) {
+  Input { count, distances, track, tolerance } = small_input(seed, is_circle)
+  shapes = gaps.shapes(distances, track, tolerance, count).map(layout => layout.points)
+  fitting = model.fitting(count, distances, track, tolerance)
+  expect shapes.all(shape => fitting.has(shape))
+  for points in fitting {
+    similar = shapes.count(shape => model.is_similar(shape, points, track, 2 * tolerance))
+    expect if shapes.has(points) { similar == 1 } else { similar >= 1 }
+  }
+}
+
+test "the pairing has the least total error, and gives the smaller distance the closer pair" (
+  seed: Int,
+  is_circle: Bool,
+) {
+  var rng = random.new(seed)
+  count = rng.between(3, 5)
+  track = if is_circle { Track.circle(40) } else { Track.line }
+  tolerance = rng.between(1, 4)
+  missing = rng.between(1, count - 2)
+  points = model.scatter(count, 40, edit rng)
+  distances = model.measure_partly(points, track, tolerance, missing, edit rng)
+  (:several(layouts) | :too_many(layouts)) =
+    gaps.rebuild(distances, track, tolerance, 10, none, count) else return
+  for layout in layouts {
+    errors = List.filled_by(distances.size, k => (layout.pairs[k].distance - distances[k]).abs())
+    expect model.least_error(distances, model.measure(layout.points, track), tolerance)
+      == errors.sum()
+    for j, larger in distances {
+      for i, smaller in distances {
+        expect smaller >= larger or layout.pairs[i].distance <= layout.pairs[j].distance
+      }
+    }
+  }
+}
+
+type Extreme = Int where 0 <= it < 6
+
+test "the largest numbers don't overflow" (picks: [Extreme; 11], is_circle: Bool) {
+  most = max_length
+  numbers = picks.map(pick => [1, 2, most / 3, most / 2, most - 1, most][pick])
+  track = if is_circle { Track.circle(numbers[9]) } else { Track.line }
+  for (count, size) in [(3, 2), (4, 4), (5, 7), (5, 9)] {
+    _ = gaps.rebuild(numbers[..size], track, numbers[10], max_steps: 100, point_count: count)
+    var shapes = gaps.shapes(numbers[..size], track, numbers[10], count)
+    for _ in 0..100 { _ = shapes.step() }
+  }
+}
