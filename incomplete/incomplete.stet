@@ -74,17 +74,21 @@ pub fn IncompleteSearch.step(edit self) -> List<Int>? {
   center
 }
 
-// Returns none if the points fit. Otherwise it returns a choice that leaves them out, by moving a
-// pair to the largest reading that lacks one.
-fn IncompleteSearch.repair(self, points: [Int], pairs: [Span], region: Region) -> Choice? {
-  actual = @arcs.map(arc => {
-    distance = @track.distance(points[arc.to] - points[arc.from])
-    Span { low: distance, high: distance }
+// Returns a choice that moves a pair to the largest reading that the center leaves without one. If
+// it returns none, the center fits.
+fn IncompleteSearch.repair(self, center: [Int], pairs: [Span], region: Region) -> Choice? {
+  // A pair that has a lot of room meets a reading only by chance, so it doesn't count yet.
+  placed = List.filled_by(pairs.size, i => {
+    if pairs[i].width() > 4 * @readings.tolerance { return none }
+    distance = @track.distance(center[@arcs[i].to] - center[@arcs[i].from])
+    some(Span { low: distance, high: distance })
   })
 
-  left = @readings.left_by(actual)
+  left = @readings.left_by(placed.filter_map(pair => pair))
   if left.distances.is_empty() { return none }
-  spare = List.filled_by(pairs.size, i => i).filter(i => not left.meet(actual[i]))
+  spare = List
+    .filled_by(pairs.size, i => i)
+    .filter(i => not (placed[i] is some(pair) and left.meet(pair)))
   for distance in reverse left.distances {
     window = Span { low: distance - left.tolerance, high: distance + left.tolerance }
     i = spare.filter(each => pairs[each].overlaps(window)).max_by(each => pairs[each].high)
