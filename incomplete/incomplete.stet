@@ -11,42 +11,55 @@ import ../tolerant/similar { Covered }
 import ../tolerant/splitting { Variations, orient, pin, split }
 import ../tolerant/windows { Arc, Choice, forward_arcs }
 import ./readings { Readings, distances_over }
+import ./sketches { Sketches }
 
 pub type IncompleteSearch {
   track: Track,
   variations: Variations,
   readings: Readings,
   arcs: List<Arc>,  // One for each pair of points.
+  sketches: Sketches?,
   regions: List<Region>,
   covered: Covered,
 }
 
 pub fn IncompleteSearch.new(measured: Measurements, variations: Variations) -> IncompleteSearch {
   (track, tolerance) = (measured.track, measured.tolerance)
-  length = match track {
-    // Too few are missing to part the ends from each other, and each other point from one of them.
-    :line => 2 * ((measured.distances.max() else panic("not all can be missing")) + tolerance)
-    :circle(circumference) => circumference - 1
+  var regions = List<Region>(), sketches: Sketches? = none
+  if needs_sketches(measured) {
+    sketches = Sketches.new(measured)
+  } else if Region.up_to(measured.most_length(), measured.point_count) is some(region) {
+    regions.push(region)
   }
 
-  var regions = List<Region>()
-  if Region.up_to(length, measured.point_count) is some(region) { regions.push(region) }
   IncompleteSearch {
     track,
     variations: if tolerance == 0 { :keep } else { variations },
     readings: Readings.new(measured),
     arcs: forward_arcs(measured.point_count),
+    sketches,
     regions,
     covered: Covered.new(track, 2 * tolerance),
   }
 }
 
-pub fn IncompleteSearch.is_finished(self) -> Bool { @regions.is_empty() }
+// A line's largest readings belong near its ends, so splitting finds their pairs quickly, however
+// crowded it is. That's lost on a circle, and fades with each distance that's missing.
+fn needs_sketches(measured: Measurements) -> Bool {
+  measured.track is :circle(_) or measured.missing > 3
+}
 
-// Drops or splits one region. Returns a layout if it comes across one.
+pub fn IncompleteSearch.is_finished(self) -> Bool {
+  @regions.is_empty() and (@sketches is none or @sketches is some(more) and more.is_finished())
+}
+
+// Drops or splits one region, or works on the next sketch if there is none. Returns a layout if it
+// comes across one.
 pub fn IncompleteSearch.step(edit self) -> List<Int>? {
-  var region = try @regions.pop()
-  orient(edit region, @track)
+  var region = try (@regions.pop() else @sketch())
+
+  // A sketch has already chosen where a circle starts.
+  if @track is :line { orient(edit region, @track) }
   if not region.tighten() { return none }
   pairs = @arcs.map(arc => distances_over(arc.lengths(region), @track))
   left = @readings.left_by(pairs)
@@ -72,6 +85,11 @@ pub fn IncompleteSearch.step(edit self) -> List<Int>? {
   }
 
   center
+}
+
+fn IncompleteSearch.sketch(edit self) -> Region? {
+  edit sketches = @sketches else return none
+  sketches.step()
 }
 
 // Returns a choice that moves a pair to the largest reading that the center leaves without one. If

@@ -1,7 +1,7 @@
 // Short lists that are too large for the model. Steps are limited, since a test can't limit time. A
 // step of these searches takes about 10 microseconds in an optimized build.
 
-import gaps { Track }
+import gaps { Layout, Track }
 import random
 import ./model
 
@@ -17,10 +17,52 @@ test "sixteen points on a line are rebuilt without their two longest distances" 
     and layout.points == sixteen
 }
 
+test "and on a circle" {
+  track = Track.circle(100_000)
+  distances = model.measure(sixteen, track).filter(each => each is not 650 | 49_201 | 49_811)
+  expect distances.size == 117
+  expect gaps.rebuild(distances, track, max_steps: 20_000, point_count: 16) is :only(layout)
+    and layout.points == [
+      0, 650, 3971, 17_819, 35_580, 43_831, 51_449, 55_420, 57_188, 62_615, 68_008, 69_386, 76_762,
+      78_896, 81_164, 83_882,
+    ]
+}
+
 test "a crowded line of 30 points is rebuilt with a distance missing" {
   var rng = random.new(each(0..3))
   points = model.scatter(30, 300, edit rng)
   distances = model.measure_partly(points, :line, 0, 1, edit rng)
   expect gaps.rebuild(distances, max_steps: 20_000, point_count: 30) is :only(layout)
     and layout.points == model.normalized(points, :line)
+}
+
+fn all_shapes(count: Int, distances: [Int], track: Track, tolerance: Int) -> List<Layout> {
+  var search = gaps.shapes(distances, track, tolerance, count), shapes = List<Layout>()
+  for _ in 0..200_000 {
+    if search.is_finished() { return shapes }
+    if search.step() is some(shape) { shapes.push(shape) }
+  }
+
+  panic("the search should have finished")
+}
+
+test "a gel of ten points is rebuilt from 39 bands" {
+  bands = [
+    412, 848, 1218, 1245, 1566, 1630, 1661, 1829, 2096, 2245, 2463, 2784, 2814, 2875, 3047, 3291,
+    3463, 3490, 3662, 4032, 4613, 4708, 4880, 5029, 5120, 5861, 5926, 6274, 6338, 6709, 7125, 7492,
+    7522, 7904, 8370, 8740, 9152, 9588, 10_000,
+  ]
+  points = [0, 412, 1630, 2875, 3291, 5120, 6338, 7904, 9152, 10_000]
+  shapes = all_shapes(10, bands, :line, 5)
+  expect shapes.all(shape => shape.unmeasured.size == 6)
+  expect shapes.any(shape => model.is_similar(shape.points, points, :line, 10))
+}
+
+test "ten noisy points are found, however many distances are missing" {
+  track = each(Track.line, Track.circle(10_000))
+  missing = each(1..=8)
+  var rng = random.new(missing)
+  points = model.scatter(10, 10_000, edit rng)
+  shapes = all_shapes(10, model.measure_partly(points, track, 5, missing, edit rng), track, 5)
+  expect shapes.any(shape => model.is_similar(shape.points, points, track, 10))
 }
