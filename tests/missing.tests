@@ -120,6 +120,15 @@ test "a short list gives the model's layouts" (seed: Int, is_circle: Bool) {
     == model.fitting(count, distances, track, tolerance)
 }
 
+// A line is searched another way once more than three are missing, which takes six points.
+test "so does a line with four missing" {
+  var rng = random.new(each(0..20))
+  tolerance = each(0, 1)
+  points = model.scatter(6, 9 - tolerance, edit rng)
+  distances = model.measure_partly(points, :line, tolerance, 4, edit rng)
+  expect found(6, distances, :line, tolerance) == model.fitting(6, distances, :line, tolerance)
+}
+
 test "each layout of a short list is similar to a shape, and no two shapes are" (
   seed: Int,
   is_circle: Bool,
@@ -161,13 +170,13 @@ test "the pairing has the least total error, and gives the smaller distance the 
 
 type Extreme = Int where 0 <= it < 6
 
-test "the largest numbers don't overflow" (picks: [Extreme; 11], is_circle: Bool) {
+test "the largest numbers don't overflow" (picks: [Extreme; 13], is_circle: Bool) {
   most = max_length
   numbers = picks.map(pick => [1, 2, most / 3, most / 2, most - 1, most][pick])
-  track = if is_circle { Track.circle(numbers[9]) } else { Track.line }
-  for (count, size) in [(3, 2), (4, 4), (5, 7), (5, 9)] {
-    _ = gaps.rebuild(numbers[..size], track, numbers[10], max_steps: 100, point_count: count)
-    var shapes = gaps.shapes(numbers[..size], track, numbers[10], count)
+  track = if is_circle { Track.circle(numbers[11]) } else { Track.line }
+  for (count, size) in [(3, 2), (4, 4), (5, 7), (5, 9), (6, 11)] {
+    _ = gaps.rebuild(numbers[..size], track, numbers[12], max_steps: 100, point_count: count)
+    var shapes = gaps.shapes(numbers[..size], track, numbers[12], count)
     for _ in 0..100 { _ = shapes.step() }
   }
 }

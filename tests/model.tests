@@ -85,18 +85,24 @@ pub fn arrangements(count: Int, last: Int) -> List<List<Int>> {
   all
 }
 
+fn with_gaps_up_to(count: Int, widest: Int) -> List<List<Int>> {
+  if count == 1 { return [[0]] }
+  with_gaps_up_to(count - 1, widest)
+    .flat_map(start => List.filled_by(widest, i => start + [start[start.size - 1] + i + 1]))
+}
+
 // Returns the layouts that fit, in dictionary order, by trying every arrangement.
 pub fn fitting(count: Int, distances: [Int], track: Track, tolerance: Int) -> List<List<Int>> {
   longest = (distances.max() else 0) + tolerance
-  last = match track {
-    :circle(around) => around - 1
-    :line if distances.size == count * (count - 1) / 2 => longest
+  all = match track {
+    :circle(around) => arrangements(count, around - 1)
+    :line if distances.size == count * (count - 1) / 2 => arrangements(count, longest)
 
     // Some measured pair has to reach across each gap, or the layout could come apart there.
-    :line => (count - 1) * longest
+    :line => with_gaps_up_to(count, longest)
   }
 
-  arrangements(count, last).filter(points => {
+  all.filter(points => {
     can_pair(distances, measure(points, track), tolerance) and points == normalized(points, track)
   })
 }

@@ -27,10 +27,10 @@ fn measure_badly(points: [Int], track: Track, tolerance: Int, edit rng: Rng) -> 
 
 fn expect_found_soon(points: [Int], distances: [Int], track: Track, tolerance: Int) {
   max_steps = 100_000
-  answer = gaps.rebuild(distances, track, tolerance, max_layouts: 20, max_steps: max_steps)
+  answer = gaps.rebuild(distances, track, tolerance, 20, max_steps, points.size)
   expect answer is :only(_) | :several(_) | :too_many(_)
 
-  var search = gaps.shapes(distances, track, tolerance), shapes = List<List<Int>>()
+  var search = gaps.shapes(distances, track, tolerance, points.size), shapes = List<List<Int>>()
   for _ in 0..max_steps {
     if search.is_finished() { break }
     if search.step() is some(shape) { shapes.push(shape.points) }
@@ -52,6 +52,20 @@ test "a few points take few steps, however large the numbers are" (seed: Int, is
   }
 }
 
+test "so do they with distances missing" (seed: Int, is_circle: Bool) {
+  var rng = random.new(seed)
+  size = 10.pow(rng.between(9, 18))
+  track = if is_circle { Track.circle(size) } else { Track.line }
+  for count in 3..=5 {
+    points = near_round_numbers(count, size, edit rng)
+    for tolerance in [0, 1, size / 100, size / 20, size / 10, size / 4, size] {
+      var distances = measure_badly(points, track, tolerance, edit rng)
+      rng.shuffle(edit distances)
+      expect_found_soon(points, distances[rng.between(1, count - 2)..], track, tolerance)
+    }
+  }
+}
+
 test "a search of 200 noisy points stops soon after its one step" {
   var rng = random.new(1)
   points = model.scatter(200, 1_000_000_000, edit rng)
@@ -67,4 +81,14 @@ test "no kind of search hides a long job in a step" {
   var rng = random.new(1)
   distances = model.measure_noisily(model.scatter(250, size, edit rng), track, tolerance, edit rng)
   expect gaps.rebuild(distances, track, tolerance, max_steps: 5) is not :no_fit
+}
+
+test "nor does a search with distances missing" {
+  size = each(1_000_000, 1_000_000_000)
+  track = each(Track.line, Track.circle(size))
+  (tolerance, missing) = each((0, 1), (1, 3), (0, 248), (1, 248))
+  var rng = random.new(1)
+  points = model.scatter(250, size, edit rng)
+  distances = model.measure_partly(points, track, tolerance, missing, edit rng)
+  expect gaps.rebuild(distances, track, tolerance, max_steps: 5, point_count: 250) is :unfinished(_)
 }
