@@ -61,7 +61,9 @@ fn Branch.with_point_in(self, place: Span) -> Sketch {
   Sketch { places: @sketch.places + [place], open, cut_by: @sketch.cut_by }
 }
 
-// An open span, and how many of the places a point in it would miss.
+const max_extra_misses = 8
+
+// An open span, and how many of the places a point in it is known to miss.
 data Prospect { span: Span, misses: Int }
 
 // Returns the places for the sketch's next point, or none if too many pairs would miss.
@@ -84,7 +86,10 @@ fn branch_from(take sketch: Sketch, readings: Readings, measured: Measurements) 
     cut_by += 1
   }
 
-  prospects = open.map(span => Prospect { span, misses: count_misses(span, places, left, track) })
+  // Counting past the share only serves to close a span, which isn't worth a long step.
+  enough = min(spare, share + max_extra_misses) + 1
+  prospects =
+    open.map(span => Prospect { span, misses: count_misses(span, places, enough, left, track) })
 
   // A point misses something unless it's the first in a span that meets every place.
   perfect = prospects.filter(each => each.misses == 0).map(each => each.span)
@@ -101,8 +106,15 @@ fn branch_from(take sketch: Sketch, readings: Readings, measured: Measurements) 
   }
 }
 
-fn count_misses(span: Span, places: [Span], left: Readings, track: Track) -> Int {
-  places.count(place => not left.meet(between(place, span, track)))
+// Returns how many of the places a point in the span would miss, or `enough` if that's fewer.
+fn count_misses(span: Span, places: [Span], enough: Int, left: Readings, track: Track) -> Int {
+  var misses = 0
+  for place in places {
+    if misses == enough { break }
+    if not left.meet(between(place, span, track)) { misses += 1 }
+  }
+
+  misses
 }
 
 // Whether any two points in the span would be a miss.
