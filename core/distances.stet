@@ -6,23 +6,28 @@ import ./measurements { Measurements, is_pair_count }
 import ./symmetry { is_orientation_of, mirror_of, orientation_stays_on_track, rotation_of }
 import ./track { Track }
 
-// Whether the points' distances can be put in an order that matches the measured ones.
+// Whether the points' distances can be put in an order that matches the measured ones, with the
+// unmeasured ones last.
 pub spec fn fits(points: [Int], measured: Measurements) -> Bool {
   opaque
 
-  measured.track.can_hold(points) and any actual: List<Int> {
-    is_permutation(actual, distances_of(points, measured.track))
-      and is_within(actual, measured.distances, measured.tolerance)
+  measured.track.can_hold(points) and any actual: Ordering {
+    is_permutation(actual.distances, distances_of(points, measured.track))
+      and is_within(actual.distances, measured)
   }
 }
 
-// The same, where there's no tolerance.
+// A plain List would be limited to the size that code can hold.
+pub spec data Ordering { distances: List<Int> }
+
+// Like `fits`, where there's no tolerance and nothing is missing.
 pub spec fn has_exactly(points: [Int], distances: [Int], track: Track) -> Bool {
   track.can_hold(points) and is_permutation(distances_of(points, track), distances)
 }
 
-pub spec fn is_within(actual: [Int], given: [Int], tolerance: Int) -> Bool {
-  actual.size == given.size
+pub spec fn is_within(actual: [Int], measured: Measurements) -> Bool {
+  (given, tolerance) = (measured.distances, measured.tolerance)
+  actual.size == given.size + measured.missing
     and every k in 0..given.size { -tolerance <= actual[k] - given[k] <= tolerance }
 }
 

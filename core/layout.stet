@@ -3,7 +3,7 @@
 
 part proofs/layout
 
-import ./distances { distances_from, distances_of, fits, pairs_at }
+import ./distances { Ordering, distances_from, distances_of, fits, is_within, pairs_at }
 import ./measurements { Measurements }
 import ./track { Track }
 import ./unmeasured { best_to_leave_out }
@@ -30,7 +30,12 @@ pub fn fit(points: [Int], measured: Measurements) -> Layout? {
   if measured.missing > 0 {
     actual = by_distance.map(pair => pair.distance)
     left_out = try best_to_leave_out(actual, measured.distances.sorted(), measured.tolerance)
-    for index in left_out { unmeasured.push(by_distance.remove(index)) }
+    for index in left_out {
+      invariant has_each_pair_once(by_distance + unmeasured, points, measured.track)
+
+      unmeasured.push(by_distance.remove(index))
+    }
+
     unmeasured.sort_by(pair => (pair.first, pair.second))
   }
 

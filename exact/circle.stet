@@ -33,7 +33,7 @@ pub type CircleSearch {
   }
 
 pub fn CircleSearch.new(measured: Measurements, circumference: Int) -> CircleSearch {
-  proved require measured.track == :circle(circumference)
+  proved require measured.track == :circle(circumference) and measured.missing == 0
   claim every layout: List<Int> {
     if is_anchored(layout, measured.distances, circumference) { result.has_left(layout) }
   }

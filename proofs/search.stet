@@ -30,7 +30,7 @@ spec fn is_sought(points: [Int], measured: Measurements) -> Bool {
 proof fn some_orientation_is_sought(points: List<Int>, measured: Measurements) {
   spec track = measured.track
 
-  require fits(points, measured)
+  require fits(points, measured), measured.missing == 0
 
   claim any turned: List<Int> {
     is_orientation_of(turned, points, track) and is_sought(turned, measured)

@@ -31,6 +31,7 @@ pub type TolerantSearch {
 
 pub fn TolerantSearch.new(measured: Measurements, variations: Variations) -> TolerantSearch {
   require measured.point_count >= 2
+  proved require measured.missing == 0
   claim every layout: List<Int> {
     if variations is :keep and fits(layout, measured) and is_oriented(layout, measured.track) {
       result.has_left(layout)

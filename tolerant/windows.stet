@@ -3,7 +3,7 @@
 
 part proofs/windows
 
-import ../core/distances { adding_a_point, distances_from, distances_of, fits, is_within }
+import ../core/distances { Ordering, adding_a_point, distances_from, distances_of, fits, is_within }
 import ../core/distances { fitting_points_are_on_track, missing_point_has_pair }
 import ../core/measurements { Measurements }
 import ../core/track { Track, ascends }
@@ -38,6 +38,7 @@ pub data Choice { arc: Arc, lengths: Span }
 pub type Windows { pub readonly arcs: List<Arc>, pub readonly spans: List<Span> }
 
 pub fn Windows.new(measured: Measurements) -> Windows {
+  proved require measured.missing == 0
   claim every layout: List<Int> {
     if fits(layout, measured) { result.admit(layout) }
   }

@@ -196,10 +196,11 @@ pub proof fn fitting_points_are_on_track(points: [Int], measured: Measurements) 
 }
 
 pub proof fn exact_fit(points: [Int], measured: Measurements) {
-  require fits(points, measured), measured.tolerance == 0 or measured.point_count == 1
+  require fits(points, measured), measured.missing == 0
+  require measured.tolerance == 0 or measured.point_count == 1
   claim has_exactly(points, measured.distances, measured.track)
 
-  prove every actual: List<Int> {
-    if is_within(actual, measured.distances, measured.tolerance) { actual == measured.distances }
+  prove every actual: Ordering {
+    if is_within(actual.distances, measured) { actual.distances == measured.distances }
   }
 }

@@ -16,7 +16,9 @@ pub proof fn explaining_layout_fits(layout: Layout, measured: Measurements) {
       == pairs.count(pair => pair.distance == distance)
   }
 
-  prove is_permutation(actual, distances_of(points, track))
+  order = Ordering { distances: actual }
+  prove is_permutation(order.distances, distances_of(points, track))
+  prove is_within(order.distances, measured)
 }
 
 spec fn pairs_before(pairs: [Pair], distance: Int, second: Int, first: Int) -> Int {

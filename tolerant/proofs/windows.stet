@@ -59,7 +59,8 @@ proof fn distances_have_windows(
   ascending: List<Int>,
   spans: [Span],
 ) {
-  require fits(layout, measured), is_permutation(ascending, measured.distances)
+  require fits(layout, measured), measured.missing == 0
+  require is_permutation(ascending, measured.distances)
   require spans.size == ascending.size, is_ascending(spans)
   require every rank, span in spans {
     span.low == ascending[rank] - measured.tolerance
@@ -69,12 +70,12 @@ proof fn distances_have_windows(
   spec distances = distances_of(layout, measured.track)
   claim have_windows(distances, spans)
 
-  prove every actual: List<Int> {
-    if is_permutation(actual, distances)
-        and is_within(actual, measured.distances, measured.tolerance) {
+  prove every order: Ordering {
+    if is_permutation(order.distances, distances) and is_within(order.distances, measured) {
       have_windows(distances, spans)
     }
   } by {
+    actual = order.distances
     items_have_places(actual, distances)
     items_have_places(ascending, measured.distances)
     ranks =
