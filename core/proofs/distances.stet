@@ -112,7 +112,7 @@ pub proof fn missing_pair_has_point(part: [Int], whole: [Int], distance: Int, tr
   }
 }
 
-proof fn order_is_ignored(a: [Int], b: [Int], track: Track) {
+pub proof fn order_is_ignored(a: [Int], b: [Int], track: Track) {
   require is_part_of(a, b), is_part_of(b, a)
   claim is_permutation(distances_of(a, track), distances_of(b, track))
 
