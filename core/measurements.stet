@@ -100,21 +100,6 @@ fn count_missing(counts: Counts) -> Int {
   Int(missing)
 }
 
-pub fn Measurements.largest(self) -> Int {
-  require not @distances.is_empty()
-
-  @distances.max() else panic("there's a distance")
-}
-
-// Returns how far a layout's last point can be from its first, if distances are missing.
-pub fn Measurements.most_length(self) -> Int {
-  match @track {
-    // On a longer line, its ends would be unmeasured, and so would each other point and one end.
-    :line => 2 * (@largest() + @tolerance)
-    :circle(circumference) => circumference - 1
-  }
-}
-
 pub fn pair_count(point_count: Int) -> Int { point_count * (point_count - 1) / 2 }
 
 pub spec fn Measurements.is_exactly(

@@ -26,10 +26,12 @@ pub type IncompleteSearch {
 pub fn IncompleteSearch.new(measured: Measurements, variations: Variations) -> IncompleteSearch {
   (track, tolerance) = (measured.track, measured.tolerance)
   var regions = List<Region>(), sketches: Sketches? = none
-  if needs_sketches(measured) {
-    sketches = Sketches.new(measured)
-  } else if Region.up_to(measured.most_length(), measured.point_count) is some(region) {
-    regions.push(region)
+  if first_region(measured) is some(whole) {
+    if needs_sketches(measured) {
+      sketches = Sketches.new(measured, whole)
+    } else {
+      regions.push(whole)
+    }
   }
 
   IncompleteSearch {
@@ -41,6 +43,17 @@ pub fn IncompleteSearch.new(measured: Measurements, variations: Variations) -> I
     regions,
     covered: Covered.new(track, 2 * tolerance),
   }
+}
+
+fn first_region(measured: Measurements) -> Region? {
+  largest = measured.distances.max() else panic("not every distance can be missing")
+  length = match measured.track {
+    // On a longer line, its ends would be unmeasured, and so would each other point and one end.
+    :line => 2 * (largest + measured.tolerance)
+    :circle(circumference) => circumference - 1
+  }
+
+  Region.up_to(length, measured.point_count)
 }
 
 // A line's largest readings belong near its ends, so splitting finds their pairs quickly, however

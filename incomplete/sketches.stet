@@ -5,10 +5,18 @@
 // share what's left of those, so one of them has no more than its share. There are few places for
 // such a point, and the search tries the layouts that use one and then those that don't.
 
+part proofs/sketches
+
+import ../core/distances {
+  adding_a_point, distances_from, distances_of, fits, fitting_points_are_on_track, is_part_of,
+}
 import ../core/measurements { Measurements }
-import ../core/track { Track }
+import ../core/track { Track, ascends }
 import ../tolerant/region { Region, Span }
-import ./readings { Readings, distances_over }
+import ./readings {
+  Readings, adding_a_point_adds_its_misses, are_inside, distances_over, misses_add_up,
+  only_so_many_miss, spans_miss_no_more, unplaced_in, unplaced_points_complete_it,
+}
 
 // The layouts that have a point of their own in each of the places, and all the rest in the open
 // spans. Positions are measured from the first place.
@@ -21,10 +29,24 @@ type Sketch {
 // A sketch for which the candidates are open too, and one of them has to hold the next point.
 type Branch { sketch: Sketch, candidates: List<Span> }
 
-pub type Sketches { measured: Measurements, readings: Readings, branches: List<Branch> }
+pub type Sketches {
+  measured: Measurements,
+  readings: Readings,
+  whole: Region,
+  branches: List<Branch>,
+}
+  claim @readings.are_from(@measured)
 
-pub fn Sketches.new(measured: Measurements) -> Sketches {
-  (largest, length) = (measured.largest(), measured.most_length())
+// Looks for the layouts in the `whole` region.
+pub fn Sketches.new(measured: Measurements, whole: Region) -> Sketches {
+  claim every layout: List<Int> {
+    if fits(layout, measured) and whole.has(layout) and is_anchored(layout, measured) {
+      result.has_left(layout)
+    }
+  }
+
+  largest = measured.distances.max() else panic("not every distance can be missing")
+  length = whole.offset(0, measured.point_count - 1).high
   var far = Span { low: max(largest - measured.tolerance, 1), high: largest + measured.tolerance }
   var before = Span { low: -length, high: far.low - 1 }
   if measured.track is :circle(around) {
@@ -35,30 +57,100 @@ pub fn Sketches.new(measured: Measurements) -> Sketches {
   after = Span { low: far.high + 1, high: length }
   open = [before, after].filter(span => span.width() >= 0)
   sketch = Sketch { places: [Span { low: 0, high: 0 }], open, cut_by: 0 }
-  var branches = List<Branch>()
-  if far.width() >= 0 { branches.push(Branch { sketch, candidates: [far] }) }
-  Sketches { measured, readings: Readings.new(measured), branches }
+  first = Branch { sketch, candidates: [far] }
+  prove every layout: List<Int> {
+    if fits(layout, measured) and whole.has(layout) and is_anchored(layout, measured) {
+      far.low <= far.high and first.has(layout)
+    }
+  } by {
+    fitting_points_are_on_track(layout, measured)
+    prove every point in layout { 0 <= point <= length }
+    prove every position in before.low..length + 1 {
+      covers(first.candidates + first.sketch.open, position)
+    }
+
+    prove every from in layout {
+      if starts_reading(from, largest, layout, measured) {
+        far.low <= far.high and first.has(layout)
+      }
+    } by {
+      prove first.leads_to(layout, [from])
+    }
+  }
+
+  branches: List<Branch> = if far.width() >= 0 { [first] } else { [] }
+  Sketches { measured, readings: Readings.new(measured), whole, branches }
 }
 
-pub fn Sketches.is_finished(self) -> Bool { @branches.is_empty() }
+pub fn Sketches.is_finished(self) -> Bool {
+  claim if result {
+    every layout: List<Int> { not @has_left(layout) }
+  }
+
+  @branches.is_empty()
+}
 
 // Tries one place for the next point. If that's the last point, it returns the sketch's layouts.
 pub fn Sketches.step(edit self) -> Region? {
-  var branch = try @branches.pop()
-  place = try branch.candidates.pop()
-  sketch = branch.with_point_in(place)
-  if not branch.candidates.is_empty() { @branches.push(branch) }
+  claim every layout: List<Int> {
+    if (old self).has_left(layout) {
+      @has_left(layout) or result is some(region) and region.has(layout)
+    }
+  }
 
-  if sketch.places.size == @measured.point_count { return region_of(sketch.places, @measured) }
+  spec before = self
+  var branch = try @branches.pop()
+  sketch = try branch.split_off()
+  if not branch.candidates.is_empty() { @branches.push(branch) }
+  prove every layout: List<Int> {
+    if before.has_left(layout) {
+      @has_left(layout)
+        or sketch.has(layout) and ascends(layout) and layout.size == @measured.point_count
+    }
+  } by {
+    fitting_points_are_on_track(layout, @measured)
+  }
+
+  if sketch.places.size == @measured.point_count { return region_of(sketch, @whole) }
   @branches.push(try branch_from(sketch, @readings, @measured))
   none
 }
 
-// The place stays open if it has room for another point.
-fn Branch.with_point_in(self, place: Span) -> Sketch {
+// Takes out the layouts whose next point is in the last candidate.
+fn Branch.split_off(edit self) -> Sketch? {
+  claim every layout: List<Int> {
+    if (old self).has(layout) {
+      result is some(sketch) and (sketch.has(layout) or @has(layout) and not @candidates.is_empty())
+    }
+  }
+
+  spec before = self
+  place = try @candidates.pop()
+
+  // The place stays open if it has room for another point.
   var open = @candidates + @sketch.open
   if place.width() > 0 { open.push(place) }
-  Sketch { places: @sketch.places + [place], open, cut_by: @sketch.cut_by }
+  sketch = Sketch { places: @sketch.places + [place], open, cut_by: @sketch.cut_by }
+  prove every layout: List<Int> {
+    every placed: List<Int> {
+      if before.leads_to(layout, placed) { sketch.has(layout) or @leads_to(layout, placed) }
+    }
+  } by {
+    prove every point in layout {
+      placed.has(point)
+        or place.has(point - placed[0])
+        or covers(@candidates + @sketch.open, point - placed[0])
+    }
+
+    if layout.first_where(point => not placed.has(point) and place.has(point - placed[0]))
+        is some(next) {
+      prove is_drawn(layout, placed + [next], sketch.places, sketch.open)
+    } else {
+      prove @leads_to(layout, placed)
+    }
+  }
+
+  sketch
 }
 
 const max_extra_misses = 8
@@ -68,48 +160,133 @@ data Prospect { span: Span, misses: Int }
 
 // Returns the places for the sketch's next point, or none if too many pairs would miss.
 fn branch_from(take sketch: Sketch, readings: Readings, measured: Measurements) -> Branch? {
-  (places, track) = (sketch.places, measured.track)
-  pairs = pairs_among(places, track)
+  require sketch.places.size < measured.point_count
+  proved require readings.are_from(measured)
+  claim every layout: List<Int> {
+    if fits(layout, measured) and (old sketch).has(layout) {
+      result is some(branch) and branch.has(layout)
+    }
+  }
+
+  spec given = sketch
+  track = measured.track
+  pairs = pairs_among(sketch.places, track)
   left = readings.left_by(pairs)
+  prove left.are_from(measured)
 
   // Each of those readings needs a pair, and this many of the pairs to come aren't needed.
   pair_count = measured.distances.size + measured.missing
-  spare = pair_count - left.distances.size - pairs.count(pair => not left.meet(pair))
-  if spare < 0 { return none }
-  unplaced = measured.point_count - places.size
-  share = spare / unplaced
+  spare = pair_count - left.distances.size - left.count_misses(pairs)
+  unplaced = measured.point_count - sketch.places.size
+  prove every layout: List<Int> {
+    every placed: List<Int> {
+      if fits(layout, measured) and is_drawn(layout, placed, given.places, given.open) {
+        spare >= 0
+          and can_spare(spare, left, layout, placed, track)
+          and layout.size == measured.point_count
+      }
+    }
+  } by {
+    spare_is_enough(spare, left, pairs, layout, placed, measured)
+  }
 
-  // A point that misses at most `share` places meets one of any `share + 1`.
-  var open = sketch.open, cut_by = sketch.cut_by
-  while cut_by <= share {
-    open = cut(open, edges_around(places[cut_by], left, track), 2 * left.tolerance)
-    cut_by += 1
+  if spare < 0 { return none }
+
+  // A point that misses at most its share of the places meets one of any `share + 1`.
+  share = spare / unplaced
+  while sketch.cut_by <= share {
+    invariant sketch.places == given.places
+    invariant every layout: List<Int> {
+      every placed: List<Int> {
+        if is_drawn(layout, placed, given.places, given.open) {
+          is_drawn(layout, placed, given.places, sketch.open)
+        }
+      }
+    }
+
+    edges = edges_around(sketch.places[sketch.cut_by], left, track)
+    sketch.open = cut(sketch.open, edges, 2 * left.tolerance)
+    sketch.cut_by += 1
   }
 
   // Counting past the share only serves to close a span, which isn't worth a long step.
-  enough = min(spare, share + max_extra_misses) + 1
-  prospects =
-    open.map(span => Prospect { span, misses: count_misses(span, places, enough, left, track) })
-
-  // A point misses something unless it's the first in a span that meets every place.
-  perfect = prospects.filter(each => each.misses == 0).map(each => each.span)
-  if perfect.size + spare < unplaced and perfect.all(span => misses_itself(span, left, track)) {
-    return none
+  prospects = prospects_of(sketch, min(spare, share + max_extra_misses) + 1, left, track)
+  prove every layout: List<Int> {
+    every placed: List<Int> {
+      if fits(layout, measured) and is_drawn(layout, placed, given.places, given.open) {
+        are_fair(prospects, left, layout, placed, track)
+      }
+    }
   }
+
+  if lacks_room(prospects, unplaced, spare, left, track) { return none }
 
   candidates = prospects.filter(each => each.misses <= share).sorted_by(each => -each.misses)
-  if candidates.is_empty() { return none }
-  others = prospects.filter(each => share < each.misses <= spare).map(each => each.span)
-  Branch {
-    sketch: Sketch { places, open: others, cut_by },
+  others = prospects.filter(each => share < each.misses <= spare)
+  branch = Branch {
+    sketch: Sketch { ..sketch, open: others.map(each => each.span) },
     candidates: candidates.map(each => each.span),
   }
+
+  prove every each in prospects {
+    (if each.misses <= share { branch.candidates.has(each.span) })
+      and if each.misses <= spare { (branch.candidates + branch.sketch.open).has(each.span) }
+  }
+
+  prove every layout: List<Int> {
+    every placed: List<Int> {
+      if fits(layout, measured) and is_drawn(layout, placed, given.places, given.open) {
+        branch.leads_to(layout, placed)
+      }
+    }
+  } by {
+    misses_are_shared(spare, share, left, layout, placed, track)
+  }
+
+  if branch.candidates.is_empty() { none } else { branch }
 }
 
-// Returns how many of the places a point in the span would miss, or `enough` if that's fewer.
+// Counts each open span's misses, up to `enough`.
+fn prospects_of(sketch: Sketch, enough: Int, left: Readings, track: Track) -> List<Prospect> {
+  claim every layout: List<Int> {
+    every placed: List<Int> {
+      if is_drawn(layout, placed, sketch.places, sketch.open) {
+        are_fair(result, left, layout, placed, track)
+      }
+    }
+  }
+
+  var prospects = List<Prospect>()
+  for span in sketch.open {
+    prospects.push(Prospect {
+      span,
+      misses: count_misses(span, sketch.places, enough, left, track),
+    })
+  }
+
+  prospects
+}
+
 fn count_misses(span: Span, places: [Span], enough: Int, left: Readings, track: Track) -> Int {
+  claim result >= 0
+  claim every placed: List<Int> {
+    every point: Int {
+      if are_in(placed, places) and not placed.has(point) and span.has(point - placed[0]) {
+        result <= left.misses_from(point, placed, track)
+      }
+    }
+  }
+
   var misses = 0
-  for place in places {
+  for i, place in places {
+    invariant every placed: List<Int> {
+      every point: Int {
+        if are_in(placed, places) and not placed.has(point) and span.has(point - placed[0]) {
+          misses <= left.misses_from(point, placed[..i], track)
+        }
+      }
+    }
+
     if misses == enough { break }
     if not left.meet(between(place, span, track)) { misses += 1 }
   }
@@ -117,15 +294,69 @@ fn count_misses(span: Span, places: [Span], enough: Int, left: Readings, track: 
   misses
 }
 
-// Whether any two points in the span would be a miss.
-fn misses_itself(span: Span, left: Readings, track: Track) -> Bool {
-  span.width() == 0 or not left.meet(between(span, span, track))
+// A point misses something unless it's the first in a span that misses nothing. That's so if the
+// span is too narrow for a reading, since two points in it would then miss each other.
+fn lacks_room(
+  prospects: [Prospect],
+  unplaced: Int,
+  spare: Int,
+  left: Readings,
+  track: Track,
+) -> Bool {
+  claim every layout: List<Int> {
+    every placed: List<Int> {
+      if can_spare(spare, left, layout, placed, track)
+          and are_fair(prospects, left, layout, placed, track)
+          and layout.size == placed.size + unplaced {
+        not result
+      }
+    }
+  } by {
+    if result {
+      perfect_spans_are_needed(
+        spare,
+        prospects.filter(each => each.misses == 0).map(each => each.span),
+        left,
+        layout,
+        placed,
+        track,
+      )
+    }
+  }
+
+  perfect = prospects.filter(each => each.misses == 0).map(each => each.span)
+  shortest = left.distances.first() else return false
+  perfect.size + spare < unplaced
+    and perfect.all(span => span.width() < max(shortest - left.tolerance, 1))
 }
 
 fn pairs_among(places: [Span], track: Track) -> List<Span> {
+  claim every placed: List<Int> {
+    if are_in(placed, places) and placed.all_distinct(point => point) {
+      are_inside(distances_of(placed, track), result)
+    }
+  }
+
   var pairs = List<Span>()
-  for i, place in places {
-    pairs.append(places[..i].map(other => between(other, place, track)))
+  for to, place in places {
+    invariant every placed: List<Int> {
+      if are_in(placed, places) and placed.all_distinct(point => point) {
+        are_inside(distances_of(placed[..to], track), pairs)
+      }
+    }
+
+    for from in 0..to {
+      invariant every placed: List<Int> {
+        if are_in(placed, places) and placed.all_distinct(point => point) {
+          are_inside(
+            distances_of(placed[..to], track) + distances_from(placed[to], placed[..from], track),
+            pairs,
+          )
+        }
+      }
+
+      pairs.push(between(places[from], place, track))
+    }
   }
 
   pairs
@@ -154,11 +385,23 @@ fn edges_around(place: Span, left: Readings, track: Track) -> List<Int> {
 
 // Starts a new span at each of the ascending edges, but leaves whole any that's at most `narrow`.
 fn cut(spans: [Span], edges: [Int], narrow: Int) -> List<Span> {
+  claim every position: Int {
+    if covers(spans, position) { covers(result, position) }
+  }
+
   var pieces = List<Span>()
-  for span in spans {
+  for done, span in spans {
+    invariant every position: Int {
+      if covers(spans[..done], position) { covers(pieces, position) }
+    }
+
     var rest = span
     if span.width() > narrow {
       for edge in edges[edges.partition_point(each => each <= span.low)..] {
+        invariant every position: Int {
+          if covers(spans[..done + 1], position) { covers(pieces, position) or rest.has(position) }
+        }
+
         if edge > span.high { break }
         if edge <= rest.low { continue }
         pieces.push(Span { ..rest, high: edge - 1 })
@@ -174,15 +417,57 @@ fn cut(spans: [Span], edges: [Int], narrow: Int) -> List<Span> {
 
 // Places may overlap, so their order isn't known. But the point that comes in any position is
 // between the low end and the high end that come in that position.
-fn region_of(places: [Span], measured: Measurements) -> Region? {
-  lows = places.map(place => place.low).sorted()
-  highs = places.map(place => place.high).sorted()
-  var region = try Region.up_to(measured.most_length(), places.size)
-  for to in 0..places.size {
+fn region_of(sketch: Sketch, whole: Region) -> Region {
+  claim every layout: List<Int> {
+    if sketch.has(layout)
+        and whole.has(layout)
+        and ascends(layout)
+        and layout.size == sketch.places.size {
+      result.has(layout)
+    }
+  }
+
+  lows = sketch.places.map(place => place.low).sorted()
+  highs = sketch.places.map(place => place.high).sorted()
+  prove every layout: List<Int> {
+    every placed: List<Int> {
+      if is_drawn(layout, placed, sketch.places, sketch.open)
+          and ascends(layout)
+          and layout.size == lows.size {
+        every i, point in layout { lows[i] <= point - placed[0] <= highs[i] }
+      }
+    }
+  } by {
+    sorted_ends_hold_it(lows, highs, sketch.places, layout, placed)
+  }
+
+  var region = whole
+  for to in 0..lows.size {
     for from in 0..to {
       region.limit(from, to, Span { low: lows[to] - highs[from], high: highs[to] - lows[from] })
     }
   }
 
   region
+}
+
+// Whether the layout is a solution that's in a sketch that the search is still to come to.
+pub spec fn Sketches.has_left(self, layout: [Int]) -> Bool {
+  fits(layout, @measured) and @whole.has(layout) and any branch in @branches { branch.has(layout) }
+}
+
+// Whether the largest reading has a pair, which on a circle goes the short way forward from 0.
+pub spec fn is_anchored(layout: [Int], measured: Measurements) -> Bool {
+  every largest in measured.distances {
+    (any distance in measured.distances { distance > largest })
+      or any from in layout { starts_reading(from, largest, layout, measured) }
+  }
+}
+
+spec fn starts_reading(from: Int, given: Int, layout: [Int], measured: Measurements) -> Bool {
+  any to in layout {
+    from < to
+      and -measured.tolerance <= to - from - given <= measured.tolerance
+      and if measured.track is :circle(around) { from == 0 and 2 * to <= around }
+  }
 }
