@@ -13,7 +13,7 @@ import ./core/symmetry {
 import ./core/track { Track }
 import ./exact/circle { CircleSearch, is_anchored, some_rotation_is_anchored }
 import ./exact/line { LineSearch }
-import ./incomplete/incomplete { IncompleteSearch }
+import ./incomplete/incomplete { IncompleteSearch, is_turned, some_orientation_is_turned }
 import ./tolerant/splitting { TolerantSearch, Variations, is_oriented, some_orientation_is_kept }
 
 type Method =

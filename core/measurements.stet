@@ -81,12 +81,13 @@ pub fn Measurements.new(
 }
 
 fn count_points(distance_count: Size) -> Int {
+  claim if succeeds { is_pair_count(distance_count, result) }
+
   point_count = (2 * distance_count).isqrt() + 1
   if pair_count(point_count) != distance_count {
     fail InvalidInput.wrong_distance_count(distance_count)
   }
 
-  prove is_pair_count(distance_count, point_count)
   point_count
 }
 

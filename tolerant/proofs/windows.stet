@@ -2,7 +2,9 @@
 
 part of windows
 
-spec fn lengths_of(arcs: [Arc], layout: [Int]) -> [Int] { arcs.map(arc => arc.length_in(layout)) }
+pub spec fn lengths_of(arcs: [Arc], layout: [Int]) -> [Int] {
+  arcs.map(arc => arc.length_in(layout))
+}
 
 spec fn have_windows(lengths: [Int], spans: [Span]) -> Bool {
   any ranks: List<Int> { is_placing(ranks, lengths, spans) }
@@ -123,7 +125,7 @@ spec fn both_ways(lengths: [Int], circumference: Int) -> [Int] {
   lengths + lengths.map(length => circumference - length)
 }
 
-proof fn circle_goes_the_shorter_way(points: [Int], circumference: Int) {
+pub proof fn circle_goes_the_shorter_way(points: [Int], circumference: Int) {
   spec direct = distances_of(points, :line)
   spec around = distances_of(points, :circle(circumference))
 

@@ -1,0 +1,105 @@
+// Which layouts the search looks for, and why every layout can be turned into one of those.
+
+part of incomplete
+
+spec fn IncompleteSearch.is_seeking(self, layout: [Int]) -> Bool {
+  @variations is :keep
+    and @covered.is_empty()
+    and fits(layout, @measured)
+    and layout.first() == 0
+    and is_turned(layout, @measured)
+    and lengths_of(@arcs, layout) == distances_of(layout, :line)
+}
+
+pub proof fn some_orientation_is_turned(layout: List<Int>, measured: Measurements) {
+  spec track = measured.track
+
+  require fits(layout, measured), measured.missing > 0
+
+  claim any turned: List<Int> {
+    is_orientation_of(turned, layout, track) and is_turned(turned, measured)
+  }
+
+  fitting_points_are_on_track(layout, measured)
+  if track is :line {
+    some_orientation_is_kept(layout, track)
+  } else if measured.distances.max() is some(largest) {
+    reading_has_pair(largest, layout, measured)
+    prove every j in 0..layout.size {
+      every i in 0..j {
+        if is_read_as(largest, layout[i], layout[j], measured) {
+          any turned: List<Int> {
+            is_orientation_of(turned, layout, track) and is_turned(turned, measured)
+          }
+        }
+      }
+    } by {
+      circle_can_start_at(i, j, largest, layout, measured)
+    }
+  } else {
+    is_its_own_orientation(layout, track)
+  }
+}
+
+spec fn is_read_as(given: Int, a: Int, b: Int, measured: Measurements) -> Bool {
+  -measured.tolerance <= measured.track.between(a, b) - given <= measured.tolerance
+}
+
+proof fn reading_has_pair(given: Int, layout: [Int], measured: Measurements) {
+  require fits(layout, measured), measured.distances.has(given)
+  claim any j in 0..layout.size {
+    any i in 0..j { is_read_as(given, layout[i], layout[j], measured) }
+  }
+
+  fitting_points_are_on_track(layout, measured)
+  if measured.distances.find_where(distance => distance == given) is some(k) {
+    prove every order: Ordering {
+      if is_permutation(order.distances, distances_of(layout, measured.track))
+          and is_within(order.distances, measured) {
+        any j in 0..layout.size {
+          any i in 0..j { is_read_as(given, layout[i], layout[j], measured) }
+        }
+      }
+    } by {
+      missing_pair_has_point([], layout, order.distances[k], measured.track)
+    }
+  }
+}
+
+proof fn circle_can_start_at(
+  i: Int,
+  j: Int,
+  largest: Int,
+  layout: List<Int>,
+  measured: Measurements,
+) {
+  spec track = measured.track
+
+  require track is :circle(_), track.can_hold(layout), 0 <= i < j < layout.size
+  require measured.distances.max() == largest, is_read_as(largest, layout[i], layout[j], measured)
+
+  claim any turned: List<Int> {
+    is_orientation_of(turned, layout, track) and is_turned(turned, measured)
+  }
+
+  if track is :circle(around) {
+    (start, end) = if 2 * (layout[j] - layout[i]) <= around {
+      (i, j - i)
+    } else {
+      (j, layout.size - j + i)
+    }
+
+    rotation = rotation_of(layout, start, around)
+    orientation_stays_on_track(rotation, layout, track)
+    prove rotation[0] == 0 and rotation[end] == track.between(layout[i], layout[j])
+    prove is_anchored(rotation, measured)
+  }
+}
+
+proof fn line_is_anchored(layout: [Int], measured: Measurements) {
+  require fits(layout, measured), measured.track is :line
+  claim is_anchored(layout, measured)
+
+  fitting_points_are_on_track(layout, measured)
+  if measured.distances.max() is some(largest) { reading_has_pair(largest, layout, measured) }
+}
