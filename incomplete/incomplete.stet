@@ -6,13 +6,9 @@
 
 part proofs/incomplete
 
-import ../core/distances {
-  Ordering, distances_of, fits, fitting_points_are_on_track, is_within, missing_pair_has_point,
-}
+import ../core/distances { Ordering, distances_of, fits, is_within, missing_pair_has_point }
 import ../core/measurements { Measurements }
-import ../core/symmetry {
-  is_its_own_orientation, is_orientation_of, orientation_stays_on_track, rotation_of,
-}
+import ../core/symmetry { is_orientation_of, orientation_stays_on_track, rotation_of }
 import ../core/track { Track }
 import ../tolerant/region { Region, Span, is_line_up_to }
 import ../tolerant/similar { Covered }
@@ -57,7 +53,6 @@ pub fn IncompleteSearch.new(measured: Measurements, variations: Variations) -> I
       is_line_up_to(layout, length, measured.point_count) and is_anchored(layout, measured)
     }
   } by {
-    fitting_points_are_on_track(layout, measured)
     if measured.track is :line {
       line_is_short(readings, largest + measured.tolerance, layout, measured)
       line_is_anchored(layout, measured)
@@ -107,7 +102,6 @@ pub fn IncompleteSearch.step(edit self) -> List<Int>? {
     if (old self).has_left(layout) { @has_left(layout) or result == layout }
   }
 
-  spec before = self
   var region = try @next_region()
 
   // A sketch has already chosen where a circle starts.
@@ -115,11 +109,6 @@ pub fn IncompleteSearch.step(edit self) -> List<Int>? {
   if not region.tighten() { return none }
   pairs = pairs_in(region, @arcs, @measured.track)
   if not could_explain(pairs, @readings, @measured) { return none }
-  prove every layout: List<Int> {
-    if before.has_left(layout) {
-      @has_left(layout) or @is_seeking(layout) and region.has(layout)
-    }
-  }
 
   center = region.center()
   if @covered.similar_to(center) is some(layout) {
@@ -169,7 +158,6 @@ fn pairs_in(region: Region, arcs: [Arc], track: Track) -> List<Span> {
       are_inside(distances_of(layout, track), pairs)
     }
   } by {
-    prove every i, arc in arcs { arc.lengths(region).has(lengths_of(arcs, layout)[i]) }
     if track is :circle(around) { circle_goes_the_shorter_way(layout, around) }
   }
 

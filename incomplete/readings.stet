@@ -4,8 +4,8 @@
 part proofs/readings
 
 import ../core/distances {
-  Ordering, adding_a_point, distances_from, distances_of, fits, fitting_points_are_on_track,
-  is_part_of, is_within, missing_point_has_pair, order_is_ignored,
+  Ordering, distances_from, distances_of, fits, fitting_points_are_on_track, is_part_of, is_within,
+  missing_point_has_pair, order_is_ignored,
 }
 import ../core/measurements { Measurements }
 import ../core/track { Track, ascends }
@@ -48,10 +48,6 @@ pub fn Readings.left_by(self, pairs: [Span]) -> Readings {
   var left = List<Int>(), lowest_left = @distances.size
   for rank, distance in reverse @distances {
     invariant is_among(left, @distances[rank..])
-    invariant every j in 0..left.size {
-      (every i in 0..j { left[i] >= left[j] })
-        and every earlier in 0..rank { @distances[earlier] <= left[j] }
-    }
 
     if reaches[rank] is some(reach) and reach < lowest_left { continue }
     left.push(distance)

@@ -8,7 +8,7 @@
 part proofs/sketches
 
 import ../core/distances {
-  adding_a_point, distances_from, distances_of, fits, fitting_points_are_on_track, is_part_of,
+  distances_from, distances_of, fits, fitting_points_are_on_track, is_part_of,
 }
 import ../core/measurements { Measurements }
 import ../core/track { Track, ascends }
@@ -64,11 +64,6 @@ pub fn Sketches.new(measured: Measurements, whole: Region) -> Sketches {
     }
   } by {
     fitting_points_are_on_track(layout, measured)
-    prove every point in layout { 0 <= point <= length }
-    prove every position in before.low..length + 1 {
-      covers(first.candidates + first.sketch.open, position)
-    }
-
     prove every from in layout {
       if starts_reading(from, largest, layout, measured) {
         far.low <= far.high and first.has(layout)
@@ -107,8 +102,6 @@ pub fn Sketches.step(edit self) -> Region? {
       @has_left(layout)
         or sketch.has(layout) and ascends(layout) and layout.size == @measured.point_count
     }
-  } by {
-    fitting_points_are_on_track(layout, @measured)
   }
 
   if sketch.places.size == @measured.point_count { return region_of(sketch, @whole) }
@@ -136,17 +129,9 @@ fn Branch.split_off(edit self) -> Sketch? {
       if before.leads_to(layout, placed) { sketch.has(layout) or @leads_to(layout, placed) }
     }
   } by {
-    prove every point in layout {
-      placed.has(point)
-        or place.has(point - placed[0])
-        or covers(@candidates + @sketch.open, point - placed[0])
-    }
-
     if layout.first_where(point => not placed.has(point) and place.has(point - placed[0]))
         is some(next) {
       prove is_drawn(layout, placed + [next], sketch.places, sketch.open)
-    } else {
-      prove @leads_to(layout, placed)
     }
   }
 
@@ -195,7 +180,6 @@ fn branch_from(take sketch: Sketch, readings: Readings, measured: Measurements) 
   // A point that misses at most its share of the places meets one of any `share + 1`.
   share = spare / unplaced
   while sketch.cut_by <= share {
-    invariant sketch.places == given.places
     invariant every layout: List<Int> {
       every placed: List<Int> {
         if is_drawn(layout, placed, given.places, given.open) {
@@ -339,12 +323,6 @@ fn pairs_among(places: [Span], track: Track) -> List<Span> {
 
   var pairs = List<Span>()
   for to, place in places {
-    invariant every placed: List<Int> {
-      if are_in(placed, places) and placed.all_distinct(point => point) {
-        are_inside(distances_of(placed[..to], track), pairs)
-      }
-    }
-
     for from in 0..to {
       invariant every placed: List<Int> {
         if are_in(placed, places) and placed.all_distinct(point => point) {
@@ -398,10 +376,6 @@ fn cut(spans: [Span], edges: [Int], narrow: Int) -> List<Span> {
     var rest = span
     if span.width() > narrow {
       for edge in edges[edges.partition_point(each => each <= span.low)..] {
-        invariant every position: Int {
-          if covers(spans[..done + 1], position) { covers(pieces, position) or rest.has(position) }
-        }
-
         if edge > span.high { break }
         if edge <= rest.low { continue }
         pieces.push(Span { ..rest, high: edge - 1 })

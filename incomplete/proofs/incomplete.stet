@@ -20,8 +20,8 @@ pub proof fn some_orientation_is_turned(layout: List<Int>, measured: Measurement
     is_orientation_of(turned, layout, track) and is_turned(turned, measured)
   }
 
-  fitting_points_are_on_track(layout, measured)
   if track is :line {
+    // A line is turned as it is for the tolerant search.
     some_orientation_is_kept(layout, track)
   } else if measured.distances.max() is some(largest) {
     reading_has_pair(largest, layout, measured)
@@ -36,8 +36,6 @@ pub proof fn some_orientation_is_turned(layout: List<Int>, measured: Measurement
     } by {
       circle_can_start_at(i, j, largest, layout, measured)
     }
-  } else {
-    is_its_own_orientation(layout, track)
   }
 }
 
@@ -51,7 +49,6 @@ proof fn reading_has_pair(given: Int, layout: [Int], measured: Measurements) {
     any i in 0..j { is_read_as(given, layout[i], layout[j], measured) }
   }
 
-  fitting_points_are_on_track(layout, measured)
   if measured.distances.find_where(distance => distance == given) is some(k) {
     prove every order: Ordering {
       if is_permutation(order.distances, distances_of(layout, measured.track))
@@ -100,6 +97,5 @@ proof fn line_is_anchored(layout: [Int], measured: Measurements) {
   require fits(layout, measured), measured.track is :line
   claim is_anchored(layout, measured)
 
-  fitting_points_are_on_track(layout, measured)
   if measured.distances.max() is some(largest) { reading_has_pair(largest, layout, measured) }
 }

@@ -15,7 +15,6 @@ pub proof fn only_so_many_miss(readings: Readings, layout: [Int], measured: Meas
     }
   } by {
     readings_take_pairs(readings, readings.distances, measured.distances, order.distances)
-    prove readings.misses_in(distances) == readings.misses_in(order.distances)
   }
 }
 
@@ -27,9 +26,7 @@ proof fn readings_take_pairs(readings: Readings, wanted: [Int], given: [Int], ac
   claim readings.misses_in(actual) + wanted.size <= actual.size
 
   if wanted.last() is some(last) {
-    prove given.count_of(last) > 0
     if given.find_where(distance => distance == last) is some(at) {
-      prove readings.is_near(actual[at])
       readings_take_pairs(
         readings,
         wanted[..wanted.size - 1],
@@ -67,7 +64,6 @@ pub proof fn unplaced_points_complete_it(
   claim placed.size + rest.size == layout.size and rest.all_distinct(point => point)
   claim readings.misses_among(layout, track) == readings.misses_among(placed + rest, track)
 
-  prove is_part_of(placed + rest, layout) and is_part_of(layout, placed + rest)
   pigeonhole(placed + rest, point => point, layout)
   pigeonhole(layout, point => point, placed + rest)
   order_is_ignored(placed + rest, layout, track)
@@ -86,11 +82,6 @@ pub proof fn adding_a_point_adds_its_misses(
     == readings.misses_among(placed + earlier, track)
       + readings.misses_from(last, placed, track)
       + readings.misses_from(last, earlier, track)
-
-  prove placed + rest == (placed + earlier) + [last]
-  adding_a_point(placed + earlier, last, track)
-  prove distances_from(last, placed + earlier, track)
-    == distances_from(last, placed, track) + distances_from(last, earlier, track)
 }
 
 pub proof fn misses_add_up(
@@ -110,8 +101,6 @@ pub proof fn misses_add_up(
   if rest.size > 0 {
     misses_add_up(readings, placed, rest[..rest.size - 1], each, track)
     adding_a_point_adds_its_misses(readings, placed, rest, track)
-  } else {
-    prove placed + rest == placed
   }
 }
 
@@ -128,11 +117,6 @@ pub proof fn line_is_short(readings: Readings, reach: Int, layout: [Int], measur
     ends = [0, length]
     only_so_many_miss(readings, layout, measured)
     unplaced_points_complete_it(readings, ends, layout, :line)
-    prove every point in layout { readings.misses_from(point, ends, :line) >= 1 } by {
-      prove distances_from(point, ends, :line) == [point, length - point]
-      prove not readings.is_near(point) or not readings.is_near(length - point)
-    }
-
     misses_add_up(readings, ends, unplaced_in(layout, ends), 1, :line)
     missing_point_has_pair([], ends, length, 0, :line)
     prove readings.misses_among(ends, :line) >= 1

@@ -83,7 +83,6 @@ proof fn misses_are_shared(
   rest = unplaced_in(layout, placed)
   unplaced_points_complete_it(left, placed, layout, track)
   misses_add_up(left, placed, rest, 0, track)
-  prove every point in layout { placed.has(point) or rest.has(point) }
   if every point in rest { left.misses_from(point, placed, track) > share } {
     misses_add_up(left, placed, rest, share + 1, track)
   }
@@ -151,23 +150,18 @@ proof fn one_point_to_a_span(
 
   if rest.last() is some(last) {
     earlier = rest[..rest.size - 1]
+
+    // The last point either adds a miss, or has a span to itself.
     adding_a_point_adds_its_misses(left, placed, rest, track)
     if left.misses_from(last, placed, track) + left.misses_from(last, earlier, track) > 0 {
       one_point_to_a_span(perfect, left, placed, earlier, track)
     } else if perfect.find_where(span => span.has(last - placed[0])) is some(at) {
       prove every i, point in earlier { not perfect[at].has(point - placed[0]) } by {
-        prove point != last
         prove left.is_near(distances_from(last, earlier, track)[i])
-      }
-
-      prove every point in earlier {
-        if covers(perfect, point - placed[0]) { covers(perfect.without(at), point - placed[0]) }
       }
 
       one_point_to_a_span(perfect.without(at), left, placed, earlier, track)
     }
-  } else {
-    prove placed + rest == placed
   }
 }
 
@@ -207,7 +201,6 @@ proof fn sorting_keeps_bounds(
   claim sorted_a[at] <= sorted_b[at] + shift
 
   limit = sorted_b[at]
-  sorted_count(sorted_b, limit, at)
   smaller_ones_count_more(a, b, shift, limit)
   sorted_count(sorted_a, limit + shift, at)
 }
@@ -216,11 +209,7 @@ proof fn sorted_count(sorted: [Int], limit: Int, at: Int) {
   require sorted.is_sorted(), 0 <= at < sorted.size
   claim (sorted[at] <= limit) == (sorted.count(each => each <= limit) > at)
 
-  if sorted[at] <= limit {
-    prove sorted[..at + 1].count(each => each <= limit) == at + 1
-  } else {
-    prove sorted[at..].count(each => each <= limit) == 0
-  }
+  if sorted[at] > limit { prove sorted[at..].count(each => each <= limit) == 0 }
 }
 
 proof fn smaller_ones_count_more(a: [Int], b: [Int], shift: Int, limit: Int) {
