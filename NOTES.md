@@ -1,7 +1,7 @@
 # Notes
 
 ## Open questions
-None.
+- **Do the ten seconds for sixteen exact points with three distances missing cover a crowded circle?** They're taken not to. The limit is met on lines, and on circles of about 400 or more. A circle of 200 takes over a minute, and one of 60 can take over 20 seconds even with a complete list.
 
 ## Rules that must always hold
 1. Every pair of a layout's points is either matched with exactly one of my distances, within the tolerance, or listed as unmeasured, never both. Every distance of mine is matched, repeats included.
@@ -13,10 +13,6 @@ None.
 7. A design is called the shortest only if there is no shorter one.
 
 ## Other rules
-- With n points stated, at most n - 2 distances may be missing, and a complete list is always enough. A count below 1, more distances than pairs, and too many missing are each refused with a message of their own.
-- An unmeasured pair may be any distance apart, so a line may be longer than any distance given.
-- The unmeasured pairs are chosen for the least total error, and listed by first point and then by second.
-- Stating the count of a complete list gives the same answer as leaving it out.
 - No distances at all describe a single point, so they give the layout `[0]`.
 - Points never share a position, so a distance of 0 fits only with a tolerance.
 - Moving a point by 1 makes another layout, so a tolerance seldom leaves just one.

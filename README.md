@@ -23,12 +23,18 @@ fn main() {
     Console.print("{shape.points}")  // [0, 1205, 4299, 10003]
   }
 
+  // Five points have ten pairs, so one distance is missing.
+  for layout in gaps.layouts([2, 2, 3, 3, 4, 5, 6, 7, 8], point_count: 5) {
+    Console.print("{layout.points}")  // [0, 2, 4, 7, 10]
+    for pair in layout.unmeasured { Console.print("look for {pair.distance}") }  // 10
+  }
+
   Console.print("{gaps.design_line(7).points}")  // [0, 1, 4, 10, 18, 23, 25]
 }
 ```
 
 ## Rebuilding
-Give one distance for each pair of points, in any order. Each call also takes a `track`, which is `:line` unless you say `:circle(circumference)`, and a `tolerance`, which is how far each distance may be off either way. A distance on a circle is the shorter way around.
+Give one distance for each pair of points, in any order, or state a `point_count` if some are missing. Each call also takes a `track`, which is `:line` unless you say `:circle(circumference)`, and a `tolerance`, which is how far each distance may be off either way. A distance on a circle is the shorter way around.
 
 | Call | What it gives |
 |-|-|
@@ -38,7 +44,20 @@ Give one distance for each pair of points, in any order. Each call also takes a 
 
 A layout's `points` are different whole numbers that ascend from 0. Of its mirror images and rotations, you get the one that's first in dictionary order. `pairs[k]` has the indexes of the two points that explain your `distances[k]`, and their distance in the layout.
 
-A call fails with `InvalidInput` if a distance, the tolerance or the circumference is negative or over 10^18, if the circumference is 0, or if the number of distances isn't n(n - 1)/2 for any n. `max_layouts` and `max_steps` are `Size`s, from 0 to 2^56. Passing any other Int panics, so check one that comes from outside with `Size.of`.
+A call fails with `InvalidInput` if a distance, the tolerance or the circumference is negative or over 10^18, if the circumference is 0, or if no count is stated and the number of distances isn't n(n - 1)/2 for any n. `max_layouts` and `max_steps` are `Size`s, from 0 to 2^56. Passing any other Int panics, so check one that comes from outside with `Size.of`.
+
+## Missing distances
+All three calls take a `point_count`. A layout then has exactly that many points, each of your distances has a pair of its own, and the other pairs are in `layout.unmeasured`, ordered by first point and then by second. An unmeasured pair may be any distance apart, so a line can be up to twice as long as your longest distance allows, even past 10^18.
+
+Where there's a choice of pairs to leave unmeasured, you get one with the least total error, which is the sum of how far each distance is from its pair's. The same points are never a second layout because they can be paired another way. Stating the count of a complete list changes nothing.
+
+With n points, at most n - 2 distances may be missing, since with more a point could be anywhere. A complete list is always enough. Otherwise the call fails with one of these kinds of `InvalidInput`:
+
+| Kind | When |
+|-|-|
+| `:too_few_points` | The count is below 1. |
+| `:too_many_distances` | There are more distances than pairs. |
+| `:too_many_missing` | More than n - 2 are missing. |
 
 ## Designing
 `design_line(point_count)` searches for a short line, and `design_circle(point_count)` for a small circle. The design has `points`, a `track` and a `length()`. Its `is_known_shortest` is false if `max_steps` ran out before everything shorter was ruled out. The default takes a second or two, and settles up to 11 points on a line and 10 on a circle.
@@ -61,10 +80,22 @@ These are rough times for randomly placed points.
 
 The time grows exponentially once the distances, widened by the tolerance, cover much of the track. A circle gets there far sooner than a line: 20 exact points on a circle of 200 are already slow. Patterns on a circle can be slow at any scale: 30 evenly spaced points that cover two thirds of it don't finish in three minutes, and 300 points that repeat after half a turn take almost two. So set `max_steps` for input that you don't control, and limit its size too: under a tolerance, a step's time grows with the cube of the number of points, from about 10 ms at 200 to a second at 1,000. Memory grows with the square of the number of points, or faster under a tolerance, and an iterator remembers each layout that it has yielded.
 
+### With distances missing
+Each distance that's missing multiplies the time, typically by 2 to 5, so it grows exponentially with their number. The factor is larger for more points, and for a crowded track. These are typical times for a whole search for shapes, and an unlucky input takes ten times as long.
+
+| Input, on a line or a circle | 1 missing | 2 | 4 | 6 | 8 |
+|-|-|-|-|-|-|
+| 10 points in 10,000, within 5 | 0.002 s | 0.01 s | 0.02 s | 0.3 s | 0.5 s |
+| 16 points in 100,000, exact | 0.005 s | 0.02 s | 0.03 s | 0.1 s | 0.5 s |
+| 50 points in 1,000,000, exact | 0.3 s | 2 s | 30 s | | |
+
+Sixteen exact points with three missing take about 0.1 s, and up to 4 s on a line as short as 50. A crowded circle is much slower: they take up to 1 s on a circle of 500, 10 s on one of 300, and over a minute on one of 30 to 200. A step takes about 10 microseconds for these, up to 0.1 s for 200 points, and a second or two for 1,000.
+
 ## What's proved
-These hold for every input, on a line or a circle, with or without a tolerance. They cover the calls that return.
-- A layout pairs each distance that you gave with one pair of its points, and uses each pair exactly once.
-- No layout is reported twice, even mirrored or rotated.
+These hold for every input, on a line or a circle, with or without a tolerance, and whichever distances are missing. They cover the calls that return.
+- A layout matches each distance that you gave with one pair of its points. Each pair is either matched exactly once or listed once as unmeasured, with its real distance, and never both.
+- The unmeasured pairs are in order. If you stated no count, there are none.
+- No layout is reported twice, even mirrored, rotated or paired another way.
 - If `rebuild` answers `:no_fit`, `:only` or `:several`, every layout that fits is in the answer, or its mirror image or a rotation is. So it never answers `:only` when different layouts fit.
 - It answers `:too_many` only if another layout fits besides the `max_layouts` that it gives.
 - It takes at most `max_steps` steps, and answers `:unfinished` only once it has taken them all.
@@ -72,16 +103,19 @@ These hold for every input, on a line or a circle, with or without a tolerance. 
 - If a design `is_known_shortest`, there's no shorter line, or smaller circle, on which as many points repeat no distance.
 - A call fails with `InvalidInput` exactly when its input is invalid, as described above. For a design, that's unless it has from 1 to 10^9 points.
 
-Two rules are checked on every call, and it's proved that no result gets past the check. A search that broke one would panic.
+Three rules are checked on every call, and it's proved that no result gets past the check. A search that broke one would panic.
 - Each distance is within the tolerance of its pair's real distance.
+- A layout has as many points as you stated, all different.
 - A design has the number of points that you asked for, and repeats no distance.
 
 The claims are in gaps.stet and search.stet, and the lemmas behind them are in the proofs/ folders.
 
 ## What's only tested
 - That `shapes` skips just the variations, and all of them. It's compared with brute force on small inputs, and has to find hidden layouts in larger ones. What it does yield is proved to fit, as above.
-- That the calls end and don't panic, as they would if one of those two checks failed.
-- That a step is short, and that larger numbers don't take more steps.
+- That the calls end and don't panic, as they would if one of those three checks failed.
+- That a step is short, and that larger numbers don't take more steps. The times above are measured by hand, and the tests limit the steps.
 - That a design's search stops early only once its `max_steps` have run out, and how short a design is when it isn't known to be the shortest.
 - That the smaller distance gets the closer pair, when there's a choice.
-- Which kind of `InvalidInput` a call fails with.
+- That the unmeasured pairs leave the least total error. It's compared with brute force on small inputs.
+- That stating the count of a complete list gives the same answer as leaving it out.
+- Which kind of `InvalidInput` a call fails with, and what its message says.
