@@ -1,16 +1,18 @@
 # Notes
 
 ## Open questions
-- **Do the ten seconds for sixteen exact points with three distances missing cover a crowded circle?** They're taken not to. The limit is met on lines, and on circles of about 400 or more. A circle of 200 takes over a minute, and one of 60 can take over 20 seconds even with a complete list.
+None.
 
 ## Rules that must always hold
 1. Every pair of a layout's points is either matched with exactly one of my distances, within the tolerance, or listed as unmeasured, never both. Every distance of mine is matched, repeats included.
 2. Whichever distances are missing, no layout that fits is missed, unless I asked to skip variations or I'm told that the search stopped early.
 3. I never get the same layout twice, even mirrored, rotated or paired another way.
-4. I'm told that a layout is the only answer only if no other fits.
+4. I'm told that a layout is the only answer only if no other fits. A variation that was skipped is another layout.
 5. A layout has as many points as I stated, all different. If I stated no count, no pair is unmeasured.
 6. A designed layout has as many points as I asked for, and no distance in it repeats.
 7. A design is called the shortest only if there is no shorter one.
+8. With variations skipped, I'm told that there are too many only if there are more shapes than my limit, and that nothing fits only if nothing does.
+9. Calls that don't ask to skip variations work as they're written, with the same answers and speed. That includes a `match` on the five kinds of answer.
 
 ## Other rules
 - No distances at all describe a single point, so they give the layout `[0]`.
@@ -20,3 +22,6 @@
 - Layouts come in the order that the search finds them, which is the same on every run. They aren't ranked by how closely they fit.
 - If distances could be paired in several ways, the smaller distance gets the closer pair.
 - Even 0 steps give a design.
+- When `rebuild` skips variations, it gives what `shapes` does, in the same order and in as many steps, and its limit on layouts counts shapes. Without a tolerance, the option changes nothing.
+- With a tolerance and variations skipped, all of the shapes come as `:several`, even if there's just one.
+- Sixteen exact points with three distances missing take under ten seconds, except on a crowded circle. There it's enough that README.md says how slow they are.
