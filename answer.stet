@@ -8,9 +8,10 @@ pub type Answer =
   | no_fit
   // This layout fits, and no other does.
   | only(Layout)
-  // These two or more layouts fit, and no other does.
+  // These two or more layouts fit, and no other does. If variations were skipped under a tolerance,
+  // these are all of the shapes, and there may be just one.
   | several(List<Layout>)
-  // More than `max_layouts` fit, and these are the first that were found.
+  // There are more layouts, or shapes, than `max_layouts`. These are the first that were found.
   | too_many(List<Layout>)
   // `max_steps` ran out. These fit, and others may.
   | unfinished(List<Layout>)
@@ -19,6 +20,7 @@ internal fn gather(edit search: Search, max_layouts: Size, max_steps: Size?) -> 
   require search.reported.is_empty()
 
   spec layouts = layouts_in(result)
+  spec skips = old search.variations is :skip
 
   claim identical(search.measured, old search.measured)
   claim every layout in layouts { may_report(layout, search.measured) }
@@ -26,18 +28,17 @@ internal fn gather(edit search: Search, max_layouts: Size, max_steps: Size?) -> 
 
   // An answer that looks complete comes from a finished search, and holds all that it found.
   claim match result {
-    :no_fit | :only(_) => search.is_finished() and layouts.size == search.reported.size
-    :several(_) =>
-      search.is_finished() and layouts.size == search.reported.size and layouts.size > 1
+    :no_fit | :only(_) | :several(_) =>
+      search.is_finished() and layouts.size == search.reported.size
     :too_many(_) => layouts.size == max_layouts and search.reported.size > max_layouts
     :unfinished(_) => max_steps is not none and not search.is_finished()
   }
 
-  claim if is_complete(result) and old search.variations is :keep {
+  claim if is_complete(result) and not skips {
     misses_nothing(layouts.map(layout => layout.points), search.measured)
   }
 
-  claim respects_limits(result, max_layouts, max_steps)
+  claim respects_limits(result, max_layouts, max_steps, skips)
   claim if max_steps is some(most) { Search.step.calls.size <= most }
   claim if result is :unfinished(_) { max_steps == Search.step.calls.size }
   claim if result is :too_many(_) {
@@ -60,7 +61,9 @@ internal fn gather(edit search: Search, max_layouts: Size, max_steps: Size?) -> 
 
   match found {
     [] => :no_fit
-    [layout] => :only(layout)
+
+    // A single shape isn't the only layout, since its variations may fit too.
+    [layout] if search.variations is :keep => :only(layout)
     else => :several(found)
   }
 }
@@ -73,15 +76,20 @@ pub spec fn layouts_in(answer: Answer) -> [Layout] {
   }
 }
 
-// Whether the answer says that no other layout fits.
+// Whether the answer says that the search found all that it was looking for.
 pub spec fn is_complete(answer: Answer) -> Bool { answer is :no_fit | :only(_) | :several(_) }
 
 // Whether the answer is of the right kind for its size, and stops short only at a limit.
-pub spec fn respects_limits(answer: Answer, max_layouts: Int, max_steps: Int?) -> Bool {
+pub spec fn respects_limits(
+  answer: Answer,
+  max_layouts: Int,
+  max_steps: Int?,
+  skips: Bool,
+) -> Bool {
   match answer {
     :no_fit => true
-    :only(_) => 1 <= max_layouts
-    :several(layouts) => 2 <= layouts.size <= max_layouts
+    :only(_) => not skips and 1 <= max_layouts
+    :several(layouts) => (if skips { 1 } else { 2 }) <= layouts.size <= max_layouts
     :too_many(layouts) => layouts.size == max_layouts
     :unfinished(layouts) => layouts.size <= max_layouts and max_steps is not none
   }

@@ -10,6 +10,7 @@ import ./core/symmetry
 import ./core/track as tracks
 import ./design/design
 import ./search as searches
+import ./tolerant/splitting { Variations }
 
 pub type Counts = measurements.Counts
 
@@ -28,6 +29,9 @@ pub const default_design_steps = 50_000_000
 // Each may be off by up to `tolerance`, either way. If `point_count` is stated, up to
 // `point_count - 2` distances may be missing, and each layout lists those pairs as unmeasured.
 //
+// With `skip_variations`, it finds what `shapes` does, and `max_layouts` counts those. Under a
+// tolerance the answer is then never `:only`, since a shape's variations may fit too.
+//
 // Some inputs take exponential time, so set `max_steps` if the call has to end soon.
 pub fn rebuild(
   distances: [Int],
@@ -36,7 +40,10 @@ pub fn rebuild(
   max_layouts: Size = 100,
   max_steps: Size? = none,
   point_count: Int? = none,
+  skip_variations: Bool = false,
 ) -> Answer fails InvalidInput {
+  spec skips = skip_variations and tolerance > 0
+
   claim succeeds == is_valid_input(distances, track, tolerance, point_count)
   claim if succeeds {
     every layout in layouts_in(result) {
@@ -49,14 +56,14 @@ pub fn rebuild(
   }
 
   claim if succeeds { layouts_in(result).all_distinct(layout => layout.points) }
-  claim if succeeds { respects_limits(result, max_layouts, max_steps) }
+  claim if succeeds { respects_limits(result, max_layouts, max_steps, skips) }
 
   // It never takes more steps than it was allowed, and never gives up with any left.
   claim if max_steps is some(most) { Search.step.calls.size <= most }
   claim if succeeds and result is :unfinished(_) { max_steps == Search.step.calls.size }
 
-  // An answer that looks complete has every layout that fits, in some orientation.
-  claim if succeeds and is_complete(result) {
+  // Unless it skips variations, a complete answer has every layout that fits, in some orientation.
+  claim if succeeds and is_complete(result) and not skips {
     every layout: Layout {
       if pairing.explains(layout, distances, track, tolerance, point_count) {
         any found in layouts_in(result) {
@@ -79,7 +86,12 @@ pub fn rebuild(
     result is not :only(_)
   }
 
-  var search = layouts(distances, track, tolerance, point_count)
+  var search = if skip_variations {
+    shapes(distances, track, tolerance, point_count)
+  } else {
+    layouts(distances, track, tolerance, point_count)
+  }
+
   gathered = answer.gather(edit search, max_layouts, max_steps)
   prove every layout: Layout {
     if gathered is :only(found)
@@ -93,7 +105,7 @@ pub fn rebuild(
   gathered
 }
 
-// Yields the same layouts as `rebuild`, one at a time and with no limit.
+// Yields the layouts that `rebuild` finds by default, one at a time and with no limit.
 pub fn layouts(
   distances: [Int],
   track: Track = :line,
@@ -123,7 +135,12 @@ pub fn shapes(
     result.measured.is_exactly(distances, track, tolerance, point_count)
   }
 
-  Search.new(Measurements.new(distances, track, tolerance, point_count), :skip)
+  claim if succeeds { result.reported.is_empty() }
+  claim if succeeds { (result.variations is :skip) == (tolerance > 0) }
+
+  // Without a tolerance, a layout has no variations to skip.
+  variations = if tolerance == 0 { Variations.keep } else { Variations.skip }
+  Search.new(Measurements.new(distances, track, tolerance, point_count), variations)
 }
 
 // Searches for a short line of this many points whose distances are all different. There's always a

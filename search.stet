@@ -25,7 +25,7 @@ type Method =
 // An iterator over the layouts that fit. It works only when it's asked for the next one.
 pub type Search {
   internal readonly measured: Measurements,
-  internal readonly variations: ProofOnly<Variations>,
+  internal readonly variations: Variations,
   method: Method,
 
   // A method may reach a layout in several orientations, so this remembers those already yielded.
@@ -62,7 +62,7 @@ internal fn Search.new(take measured: Measurements, variations: Variations) -> S
     some_orientation_is_sought(layout.points, measured)
   }
 
-  Search { measured, variations: proof_only(variations), method }
+  Search { measured, variations, method }
 }
 
 // Whether there's nothing left to try. Until then, there may be more layouts.

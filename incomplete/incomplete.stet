@@ -70,9 +70,7 @@ pub fn IncompleteSearch.new(measured: Measurements, variations: Variations) -> I
 
   IncompleteSearch {
     measured,
-
-    // Without a tolerance, a layout has no variations to skip.
-    variations: if measured.tolerance == 0 { :keep } else { variations },
+    variations,
     readings,
     arcs: forward_arcs(measured.point_count),
     sketches,
