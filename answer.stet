@@ -34,7 +34,7 @@ internal fn gather(edit search: Search, max_layouts: Size, max_steps: Size?) -> 
     :unfinished(_) => max_steps is not none and not search.is_finished()
   }
 
-  claim if is_complete(result) and not skips {
+  claim if result is :no_fit or is_complete(result) and not skips {
     misses_nothing(layouts.map(layout => layout.points), search.measured)
   }
 

@@ -73,6 +73,13 @@ pub fn rebuild(
     }
   }
 
+  // Even with variations skipped, nobody is told that nothing fits unless nothing does.
+  claim if succeeds and result is :no_fit {
+    every layout: Layout {
+      not pairing.explains(layout, distances, track, tolerance, point_count)
+    }
+  }
+
   // Nobody is told that there are more layouts unless there are.
   claim if succeeds and result is :too_many(first) {
     any extra: Layout {

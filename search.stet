@@ -31,8 +31,10 @@ pub type Search {
   // A method may reach a layout in several orientations, so this remembers those already yielded.
   internal readonly reported: Set<List<Int>> = Set(),
 }
+  claim if @method.skips() { @variations is :skip }
+
   // Each layout that fits has been reported or is still to come, in some orientation.
-  claim if @variations is :keep {
+  claim if has_skipped_nothing(@variations, @reported.keys()) {
     every layout: Layout {
       if is_solution(layout, @measured) {
         has_orientation_of(@reported.keys(), layout.points, @measured.track)
@@ -54,9 +56,7 @@ internal fn Search.new(take measured: Measurements, variations: Variations) -> S
   }
 
   prove every layout: Layout {
-    if variations is :keep and is_solution(layout, measured) {
-      method.has_orientation_left(layout.points, measured.track)
-    }
+    if is_solution(layout, measured) { method.has_orientation_left(layout.points, measured.track) }
   } by {
     explaining_layout_fits(layout, measured)
     some_orientation_is_sought(layout.points, measured)
@@ -67,7 +67,9 @@ internal fn Search.new(take measured: Measurements, variations: Variations) -> S
 
 // Whether there's nothing left to try. Until then, there may be more layouts.
 pub fn Search.is_finished(self) -> Bool {
-  claim if result and @variations is :keep { misses_nothing(@reported.keys(), @measured) }
+  claim if result and has_skipped_nothing(@variations, @reported.keys()) {
+    misses_nothing(@reported.keys(), @measured)
+  }
 
   match @method {
     :line(search) => search.is_finished()
@@ -99,8 +101,11 @@ pub fn Search.step(edit self) -> Layout? {
 }
 
 fn Method.step(edit self) -> List<Int>? {
-  claim every points: List<Int> {
-    if (old self).has_left(points) { @has_left(points) or result == points }
+  claim @skips() == (old self).skips()
+  claim if not @skips() or result is none {
+    every points: List<Int> {
+      if (old self).has_left(points) { @has_left(points) or result == points }
+    }
   }
 
   match edit self {
@@ -115,7 +120,9 @@ pub Search is Iterator {
   fn next(edit self) -> Layout? {
     claim reports_only(result, old self, self)
     claim if result is none { @is_finished() }
-    claim if result is none and @variations is :keep { misses_nothing(@reported.keys(), @measured) }
+    claim if result is none and has_skipped_nothing(@variations, @reported.keys()) {
+      misses_nothing(@reported.keys(), @measured)
+    }
 
     while not @is_finished() {
       if @step() is some(layout) { return layout }
@@ -139,6 +146,11 @@ pub spec fn may_report(layout: Layout, measured: Measurements) -> Bool {
   is_solution(layout, measured)
     and comes_first(layout.points, measured.track)
     and is_in_order(layout.unmeasured)
+}
+
+// A layout is only ever skipped as a variation on one that was reported.
+pub spec fn has_skipped_nothing(variations: Variations, reported: [List<Int>]) -> Bool {
+  variations is :keep or reported.is_empty()
 }
 
 // Whether every layout that fits is one of these, or a mirror image or a rotation of one.

@@ -23,7 +23,7 @@ import ./sketches { Sketches, is_anchored }
 
 pub type IncompleteSearch {
   measured: Measurements,
-  variations: Variations,
+  pub readonly variations: Variations,
   readings: Readings,
   arcs: List<Arc>,  // One for each pair of points.
   sketches: Sketches?,
@@ -34,10 +34,9 @@ pub type IncompleteSearch {
 
 pub fn IncompleteSearch.new(measured: Measurements, variations: Variations) -> IncompleteSearch {
   proved require measured.missing > 0
+  claim result.variations == variations
   claim every layout: List<Int> {
-    if variations is :keep and fits(layout, measured) and is_turned(layout, measured) {
-      result.has_left(layout)
-    }
+    if fits(layout, measured) and is_turned(layout, measured) { result.has_left(layout) }
   }
 
   readings = Readings.new(measured)
@@ -96,8 +95,11 @@ pub fn IncompleteSearch.is_finished(self) -> Bool {
 // Drops or splits one region, or works on the next sketch if there is none. Returns a layout if it
 // comes across one.
 pub fn IncompleteSearch.step(edit self) -> List<Int>? {
-  claim every layout: List<Int> {
-    if (old self).has_left(layout) { @has_left(layout) or result == layout }
+  claim @variations == old @variations
+  claim if @variations is :keep or result is none {
+    every layout: List<Int> {
+      if (old self).has_left(layout) { @has_left(layout) or result == layout }
+    }
   }
 
   var region = try @next_region()

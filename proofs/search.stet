@@ -11,6 +11,14 @@ spec fn Method.has_left(self, points: [Int]) -> Bool {
   }
 }
 
+spec fn Method.skips(self) -> Bool {
+  match self {
+    :line(_) | :circle(_) => false
+    :tolerant(search) => search.variations is :skip
+    :incomplete(search) => search.variations is :skip
+  }
+}
+
 spec fn Method.has_orientation_left(self, points: [Int], track: Track) -> Bool {
   any turned: List<Int> {
     is_orientation_of(turned, points, track) and @has_left(turned)

@@ -23,7 +23,7 @@ pub type Variations = keep | skip
 pub type TolerantSearch {
   track: Track,
   tolerance: Int,
-  variations: Variations,
+  pub readonly variations: Variations,
   windows: Windows,
   regions: List<Region>,
   covered: Covered,
@@ -32,10 +32,9 @@ pub type TolerantSearch {
 pub fn TolerantSearch.new(measured: Measurements, variations: Variations) -> TolerantSearch {
   require measured.point_count >= 2
   proved require measured.missing == 0
+  claim result.variations == variations
   claim every layout: List<Int> {
-    if variations is :keep and fits(layout, measured) and is_oriented(layout, measured.track) {
-      result.has_left(layout)
-    }
+    if fits(layout, measured) and is_oriented(layout, measured.track) { result.has_left(layout) }
   }
 
   (track, tolerance) = (measured.track, measured.tolerance)
@@ -90,8 +89,11 @@ pub fn TolerantSearch.is_finished(self) -> Bool {
 // Narrows one region by a round, and splits it once it has settled. That can take thousands of
 // rounds, so each is a step of its own. Returns a layout if it comes across one.
 pub fn TolerantSearch.step(edit self) -> List<Int>? {
-  claim every layout: List<Int> {
-    if (old self).has_left(layout) { @has_left(layout) or result == layout }
+  claim @variations == old @variations
+  claim if @variations is :keep or result is none {
+    every layout: List<Int> {
+      if (old self).has_left(layout) { @has_left(layout) or result == layout }
+    }
   }
 
   var region = try @regions.pop()

@@ -3,8 +3,7 @@
 part of incomplete
 
 spec fn IncompleteSearch.is_seeking(self, layout: [Int]) -> Bool {
-  @variations is :keep
-    and @covered.is_empty()
+  @covered.is_empty()
     and fits(layout, @measured)
     and layout.first() == 0
     and is_turned(layout, @measured)

@@ -3,8 +3,7 @@
 part of splitting
 
 spec fn TolerantSearch.is_seeking(self, layout: [Int]) -> Bool {
-  @variations is :keep
-    and @covered.is_empty()
+  @covered.is_empty()
     and @windows.admit(layout)
     and is_oriented(layout, @track)
     and layout.first() == 0
