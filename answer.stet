@@ -2,6 +2,7 @@
 
 import ./core/layout { Layout }
 import ./search { Search, may_report, misses_nothing }
+import ./tolerant/similar { are_different_shapes }
 
 pub type Answer =
   // No layout fits.
@@ -20,11 +21,15 @@ internal fn gather(edit search: Search, max_layouts: Size, max_steps: Size?) -> 
   require search.reported.is_empty()
 
   spec layouts = layouts_in(result)
+  spec points = layouts.map(layout => layout.points)
   spec skips = old search.variations is :skip
+  spec track = (old search).measured.track
+  spec tolerance = (old search).measured.tolerance
 
   claim identical(search.measured, old search.measured)
   claim every layout in layouts { may_report(layout, search.measured) }
   claim layouts.all_distinct(layout => layout.points)
+  claim if skips { are_different_shapes(points, track, tolerance) }
 
   // An answer that looks complete comes from a finished search, and holds all that it found.
   claim match result {
@@ -35,7 +40,7 @@ internal fn gather(edit search: Search, max_layouts: Size, max_steps: Size?) -> 
   }
 
   claim if result is :no_fit or is_complete(result) and not skips {
-    misses_nothing(layouts.map(layout => layout.points), search.measured)
+    misses_nothing(points, search.measured)
   }
 
   claim respects_limits(result, max_layouts, max_steps, skips)
@@ -45,6 +50,13 @@ internal fn gather(edit search: Search, max_layouts: Size, max_steps: Size?) -> 
     any extra: Layout {
       may_report(extra, search.measured)
         and every layout in layouts { layout.points != extra.points }
+    }
+  }
+
+  claim if skips and result is :too_many(_) {
+    any extra: Layout {
+      may_report(extra, search.measured)
+        and are_different_shapes(points + [extra.points], track, tolerance)
     }
   }
 

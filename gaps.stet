@@ -10,6 +10,7 @@ import ./core/symmetry
 import ./core/track as tracks
 import ./design/design
 import ./search as searches
+import ./tolerant/similar { are_different_shapes }
 import ./tolerant/splitting { Variations }
 
 pub type Counts = measurements.Counts
@@ -85,6 +86,22 @@ pub fn rebuild(
     any extra: Layout {
       is_reportable(extra, distances, track, tolerance, point_count)
         and every found in first { found.points != extra.points }
+    }
+  }
+
+  // With variations skipped, the layouts are different shapes, and so is the one too many.
+  claim if succeeds and skips {
+    are_different_shapes(layouts_in(result).map(layout => layout.points), track, tolerance)
+  }
+
+  claim if succeeds and skips and result is :too_many(first) {
+    any extra: Layout {
+      is_reportable(extra, distances, track, tolerance, point_count)
+        and are_different_shapes(
+          first.map(layout => layout.points) + [extra.points],
+          track,
+          tolerance,
+        )
     }
   }
 

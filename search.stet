@@ -8,12 +8,14 @@ import ./core/distances {
 import ./core/layout { Layout, explaining_layout_fits, fit, is_in_order, is_solution }
 import ./core/measurements { Measurements }
 import ./core/symmetry {
-  canonical, comes_first, is_its_own_orientation, is_orientation_of, orientations_compose,
+  canonical, comes_first, is_its_own_orientation, is_orientation_of, orientation_goes_both_ways,
+  orientations_compose,
 }
 import ./core/track { Track }
 import ./exact/circle { CircleSearch, is_anchored, some_rotation_is_anchored }
 import ./exact/line { LineSearch }
 import ./incomplete/incomplete { IncompleteSearch, is_turned, some_orientation_is_turned }
+import ./tolerant/similar { Covered, are_different_shapes, is_variation, turning_keeps_variation }
 import ./tolerant/splitting { TolerantSearch, Variations, is_oriented, some_orientation_is_kept }
 
 type Method =
@@ -31,7 +33,18 @@ pub type Search {
   // A method may reach a layout in several orientations, so this remembers those already yielded.
   internal readonly reported: Set<List<Int>> = Set(),
 }
-  claim if @method.skips() { @variations is :skip }
+  claim every points in @reported.keys() {
+    @measured.track.can_hold(points) and points.size == @measured.point_count
+  }
+
+  // No shape is a variation on an earlier one. A single point has just one layout.
+  claim @method.skips() == (@variations is :skip and @measured.point_count > 1)
+  claim if @method.covered() is some(covered) {
+    covers_variations(covered, @reported.keys(), @measured)
+  }
+  claim if @variations is :skip {
+    are_different_shapes(@reported.keys(), @measured.track, @measured.tolerance)
+  }
 
   // Each layout that fits has been reported or is still to come, in some orientation.
   claim if has_skipped_nothing(@variations, @reported.keys()) {
@@ -44,6 +57,7 @@ pub type Search {
   }
 
 internal fn Search.new(take measured: Measurements, variations: Variations) -> Search {
+  proved require variations is :keep or measured.tolerance > 0
   claim identical(result.measured, measured) and result.variations == variations
   claim result.reported.is_empty()
 
@@ -85,6 +99,7 @@ pub fn Search.step(edit self) -> Layout? {
   claim reports_only(result, old self, self)
 
   spec track = @measured.track
+  spec covered = @method.covered()
   proposed = try @method.step()
   spec given = proposed
   points = canonical(proposed, @measured.track)
@@ -96,12 +111,20 @@ pub fn Search.step(edit self) -> Layout? {
     orientations_compose(points, given, layout.points, track)
   }
 
+  proof if covered is some(before) and @method.covered() is some(after) {
+    new_shape_is_covered(points, given, before, after, @reported.keys(), @measured)
+  }
+
   if not @reported.add(points) { return none }
   fit(points, @measured) else panic("a method proposes only points that fit")
 }
 
 fn Method.step(edit self) -> List<Int>? {
   claim @skips() == (old self).skips()
+  claim if (old self).covered() is some(before) and @covered() is some(after) {
+    after.follows(before, result)
+  }
+
   claim if not @skips() or result is none {
     every points: List<Int> {
       if (old self).has_left(points) { @has_left(points) or result == points }

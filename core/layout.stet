@@ -22,6 +22,8 @@ pub fn fit(points: [Int], measured: Measurements) -> Layout? {
     layout.points == points and is_solution(layout, measured) and is_in_order(layout.unmeasured)
   }
 
+  claim if result is not none { points.size == measured.point_count }
+
   if points.size != measured.point_count { return none }
 
   // If any pairing is within the tolerance, so is one that pairs both lists in sorted order.

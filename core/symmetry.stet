@@ -7,11 +7,11 @@ import ./track { Track }
 
 pub fn canonical(take points: List<Int>, track: Track) -> List<Int> {
   claim comes_first(result, track)
-  claim if track.can_hold(points) { is_orientation_of(result, points, track) }
+  claim if points.first() == 0 { is_orientation_of(result, points, track) }
 
   spec given = points
   while earlier_orientation(points, track) is some(earlier) {
-    proof if track.can_hold(given) { orientations_compose(earlier, points, given, track) }
+    proof if given.first() == 0 { orientations_compose(earlier, points, given, track) }
     points = earlier
   }
 
@@ -38,6 +38,10 @@ fn earlier_orientation(points: [Int], track: Track) -> List<Int>? {
 }
 
 pub fn orientations(points: [Int], track: Track) -> List<List<Int>> {
+  claim every other: List<Int> {
+    if is_orientation_of(other, points, track) { result.has(other) }
+  }
+
   rotations: List<List<Int>> = match track {
     :line => [points]
     :circle(circumference) => List.filled_by(points.size, i => rotated(points, i, circumference))
@@ -87,7 +91,7 @@ pub spec fn is_orientation_of(other: [Int], points: [Int], track: Track) -> Bool
   }
 }
 
-spec fn is_turn_of(other: [Int], points: [Int], start: Int, circumference: Int) -> Bool {
+pub spec fn is_turn_of(other: [Int], points: [Int], start: Int, circumference: Int) -> Bool {
   rotation = rotation_of(points, start, circumference)
   other == rotation or other == mirror_of(rotation)
 }

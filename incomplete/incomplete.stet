@@ -28,13 +28,14 @@ pub type IncompleteSearch {
   arcs: List<Arc>,  // One for each pair of points.
   sketches: Sketches?,
   regions: List<Region>,
-  covered: Covered,
+  pub readonly covered: Covered,
 }
   claim @readings.are_from(@measured)
 
 pub fn IncompleteSearch.new(measured: Measurements, variations: Variations) -> IncompleteSearch {
   proved require measured.missing > 0
   claim result.variations == variations
+  claim result.covered.track == measured.track and result.covered.margin == 2 * measured.tolerance
   claim every layout: List<Int> {
     if fits(layout, measured) and is_turned(layout, measured) { result.has_left(layout) }
   }
@@ -96,6 +97,7 @@ pub fn IncompleteSearch.is_finished(self) -> Bool {
 // comes across one.
 pub fn IncompleteSearch.step(edit self) -> List<Int>? {
   claim @variations == old @variations
+  claim if @variations is :skip { @covered.follows(old @covered, result) }
   claim if @variations is :keep or result is none {
     every layout: List<Int> {
       if (old self).has_left(layout) { @has_left(layout) or result == layout }

@@ -11,11 +11,59 @@ spec fn Method.has_left(self, points: [Int]) -> Bool {
   }
 }
 
-spec fn Method.skips(self) -> Bool {
+spec fn Method.skips(self) -> Bool { @covered() is not none }
+
+// What the method has covered, or none if it doesn't skip variations.
+spec fn Method.covered(self) -> Covered? {
   match self {
-    :line(_) | :circle(_) => false
-    :tolerant(search) => search.variations is :skip
-    :incomplete(search) => search.variations is :skip
+    :tolerant(search) if search.variations is :skip => search.covered
+    :incomplete(search) if search.variations is :skip => search.covered
+    else => none
+  }
+}
+
+spec fn covers_variations(covered: Covered, reported: [List<Int>], measured: Measurements) -> Bool {
+  covered.track == measured.track
+    and covered.margin == 2 * measured.tolerance
+    and every earlier in reported {
+      every points: List<Int> {
+        if is_variation(points, earlier, covered.track, covered.margin) { covered.covers(points) }
+      }
+    }
+}
+
+// A method proposes a layout in any orientation, and it's reported as `points`.
+proof fn new_shape_is_covered(
+  points: List<Int>,
+  proposed: List<Int>,
+  before: Covered,
+  after: Covered,
+  reported: [List<Int>],
+  measured: Measurements,
+) {
+  spec track = measured.track
+  spec margin = 2 * measured.tolerance
+
+  require after.follows(before, proposed), is_orientation_of(points, proposed, track)
+  require covers_variations(before, reported, measured)
+  require every earlier in reported { track.can_hold(earlier) }
+
+  claim covers_variations(after, reported + [points], measured)
+  claim every earlier in reported { not is_variation(points, earlier, track, margin) }
+
+  orientation_goes_both_ways(points, proposed, track)
+  prove every earlier in reported {
+    if is_variation(points, earlier, track, margin) {
+      is_variation(proposed, earlier, track, margin)
+    }
+  } by {
+    turning_keeps_variation(proposed, points, earlier, track, margin)
+  }
+
+  prove every turned: List<Int> {
+    if is_orientation_of(turned, points, track) { is_orientation_of(turned, proposed, track) }
+  } by {
+    orientations_compose(turned, points, proposed, track)
   }
 }
 

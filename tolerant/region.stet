@@ -123,7 +123,7 @@ fn Region.tighten_through(edit self, via: Int) -> Bool {
 // Returns one layout of a tightened region, with each point in the middle of the room that the
 // earlier ones leave it.
 pub fn Region.center(self) -> List<Int> {
-  claim result.size == max(@point_count, 1)
+  claim result.size == max(@point_count, 1) and result[0] == 0
   claim every layout: List<Int> {
     if @has_only(layout) { result == layout }
   }

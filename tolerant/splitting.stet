@@ -26,13 +26,14 @@ pub type TolerantSearch {
   pub readonly variations: Variations,
   windows: Windows,
   regions: List<Region>,
-  covered: Covered,
+  pub readonly covered: Covered,
 }
 
 pub fn TolerantSearch.new(measured: Measurements, variations: Variations) -> TolerantSearch {
   require measured.point_count >= 2
   proved require measured.missing == 0
   claim result.variations == variations
+  claim result.covered.track == measured.track and result.covered.margin == 2 * measured.tolerance
   claim every layout: List<Int> {
     if fits(layout, measured) and is_oriented(layout, measured.track) { result.has_left(layout) }
   }
@@ -90,6 +91,7 @@ pub fn TolerantSearch.is_finished(self) -> Bool {
 // rounds, so each is a step of its own. Returns a layout if it comes across one.
 pub fn TolerantSearch.step(edit self) -> List<Int>? {
   claim @variations == old @variations
+  claim if @variations is :skip { @covered.follows(old @covered, result) }
   claim if @variations is :keep or result is none {
     every layout: List<Int> {
       if (old self).has_left(layout) { @has_left(layout) or result == layout }

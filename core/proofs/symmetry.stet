@@ -13,7 +13,7 @@ pub proof fn orientation_stays_on_track(other: [Int], points: [Int], track: Trac
 }
 
 pub proof fn orientations_compose(c: [Int], b: [Int], a: [Int], track: Track) {
-  require track.can_hold(a), is_orientation_of(c, b, track), is_orientation_of(b, a, track)
+  require a.first() == 0, is_orientation_of(c, b, track), is_orientation_of(b, a, track)
   claim is_orientation_of(c, a, track)
 
   if track is :circle(circumference) {
@@ -25,6 +25,22 @@ pub proof fn orientations_compose(c: [Int], b: [Int], a: [Int], track: Track) {
       }
     } by {
       turns_compose(c, b, a, first, second, circumference)
+    }
+  }
+}
+
+pub proof fn orientation_goes_both_ways(other: [Int], points: [Int], track: Track) {
+  require points.first() == 0, is_orientation_of(other, points, track)
+  claim is_orientation_of(points, other, track)
+
+  if track is :circle(circumference) {
+    prove every start in 0..points.size {
+      if is_turn_of(other, points, start, circumference) { is_orientation_of(points, other, track) }
+    } by {
+      rotation = rotation_of(points, start, circumference)
+      back = if start == 0 { 0 } else { points.size - start }
+      prove rotation_of(rotation, back, circumference) == points
+      prove mirror_of(rotation_of(mirror_of(rotation), start, circumference)) == points
     }
   }
 }
