@@ -66,6 +66,7 @@ pub proof fn turning_keeps_variation(
   }
 }
 
+// Turning `near` in the same way as `points` keeps the two near each other.
 proof fn near_layouts_turn_together(
   turned: List<Int>,
   points: List<Int>,
@@ -83,20 +84,11 @@ proof fn near_layouts_turn_together(
       if is_turn_of(turned, points, start, around) { is_variation(turned, near, track, margin) }
     } by {
       rotation = rotation_of(near, start, around)
-      rotations_stay_near(points, near, start, around, margin)
       mirrors_stay_near(rotation_of(points, start, around), rotation, margin)
-      prove is_turn_of(rotation, near, start, around)
-        and is_turn_of(mirror_of(rotation), near, start, around)
-      prove is_orientation_of(rotation, near, track)
-        and is_orientation_of(mirror_of(rotation), near, track)
       orientation_stays_on_track(rotation, near, track)
       orientation_stays_on_track(mirror_of(rotation), near, track)
-      prove is_near(turned, rotation, margin) or is_near(turned, mirror_of(rotation), margin)
     }
   } else {
-    mirrors_stay_near(points, near, margin)
-    prove is_orientation_of(near, near, track) and is_orientation_of(mirror_of(near), near, track)
-    orientation_stays_on_track(mirror_of(near), near, track)
     prove is_near(turned, near, margin) or is_near(turned, mirror_of(near), margin)
   }
 }
@@ -104,9 +96,4 @@ proof fn near_layouts_turn_together(
 proof fn mirrors_stay_near(a: [Int], b: [Int], margin: Int) {
   require is_near(a, b, margin)
   claim is_near(mirror_of(a), mirror_of(b), margin)
-}
-
-proof fn rotations_stay_near(a: [Int], b: [Int], start: Int, around: Int, margin: Int) {
-  require is_near(a, b, margin), 0 <= start < a.size
-  claim is_near(rotation_of(a, start, around), rotation_of(b, start, around), margin)
 }
