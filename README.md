@@ -38,13 +38,45 @@ Give one distance for each pair of points, in any order, or state a `point_count
 
 | Call | What it gives |
 |-|-|
-| `rebuild` | One of the five answers above. It's `:too_many` past `max_layouts`, which defaults to 100, and `:unfinished` past `max_steps`, which defaults to no limit. |
+| `rebuild` | One of the five answers above. It's `:too_many` past `max_layouts`, which defaults to 100, and `:unfinished` past `max_steps`, which defaults to no limit. With `skip_variations`, it gathers what `shapes` yields. |
 | `layouts` | An iterator over every layout that fits. To stop at a deadline, drive it with `step()` and `is_finished()`. |
 | `shapes` | The same, without the many small variations that a tolerance allows. It skips a layout if each two of its points are as far apart as in an earlier one, give or take twice the tolerance. On a circle, they're measured the same way around in both. |
 
 A layout's `points` are different whole numbers that ascend from 0. Of its mirror images and rotations, you get the one that's first in dictionary order. `pairs[k]` has the indexes of the two points that explain your `distances[k]`, and their distance in the layout.
 
 A call fails with `InvalidInput` if a distance, the tolerance or the circumference is negative or over 10^18, if the circumference is 0, or if no count is stated and the number of distances isn't n(n - 1)/2 for any n. `max_layouts` and `max_steps` are `Size`s, from 0 to 2^56. Passing any other Int panics, so check one that comes from outside with `Size.of`.
+
+## Noisy distances
+Under a tolerance, each point can wobble, so `rebuild` usually answers `:too_many` with near copies of one layout. Pass `skip_variations: true` to get the shapes instead.
+
+```stet
+import local/gaps
+
+fn main() {
+  // These were measured within 10.
+  echoes = [1205, 3098, 4296, 5703, 8797, 10_004]
+  match gaps.rebuild(echoes, tolerance: 10, max_steps: 100_000, skip_variations: true) {
+    :no_fit => Console.print("nothing fits")
+    :only(layout) => Console.print("{layout.points}")  // This needs a tolerance of 0.
+    :several(shapes) => {
+      for shape in shapes { Console.print("near {shape.points}") }  // [0, 1205, 4299, 10003]
+    }
+    :too_many(shapes) => Console.print("there are more than {shapes.size} shapes")
+    :unfinished(shapes) => Console.print("gave up after finding {shapes.size}")
+  }
+}
+```
+
+You get the layouts that `shapes` yields, in the same order, and it takes as long. It works on a line or a circle, and with distances missing. `max_layouts` counts shapes, and `max_steps` works as before.
+
+| Answer | What it means with variations skipped |
+|-|-|
+| `:no_fit` | Nothing fits. |
+| `:several` | These are all of the shapes. There may be just one, which isn't called `:only`, since its variations may fit too. |
+| `:too_many` | There are more shapes than `max_layouts`, and these are the first. |
+| `:unfinished` | `max_steps` ran out, and these are the shapes found so far. |
+
+Without a tolerance there are no variations, so the option changes nothing.
 
 ## Missing distances
 All three calls take a `point_count`. A layout then has exactly that many points, each of your distances has a pair of its own, and the other pairs are in `layout.unmeasured`, ordered by first point and then by second. An unmeasured pair may be any distance apart, so a line can be up to twice as long as your longest distance allows, even past 10^18.
@@ -89,15 +121,17 @@ Each distance that's missing multiplies the time, typically by 2 to 5, so it gro
 | 16 points in 100,000, exact | 0.005 s | 0.02 s | 0.03 s | 0.1 s | 0.5 s |
 | 50 points in 1,000,000, exact | 0.3 s | 2 s | 30 s | | |
 
-Sixteen exact points with three missing take about 0.1 s, and up to 4 s on a line as short as 50. A crowded circle is much slower: they take up to 1 s on a circle of 500, 10 s on one of 300, and over a minute on one of 30 to 200. A step takes about 10 microseconds for these, up to 0.1 s for 200 points, and a second or two for 1,000.
+Sixteen exact points with three missing take about 0.1 s, and up to 4 s on a line as short as 50. A crowded circle is much slower: they take up to 1 s on a circle of 500, 10 s on one of 300, and over a minute on one of 30 to 200. Even with none missing, they can take over 20 s on a circle of 60. A step takes about 10 microseconds for these, up to 0.1 s for 200 points, and a second or two for 1,000.
 
 ## What's proved
 These hold for every input, on a line or a circle, with or without a tolerance, and whichever distances are missing. They cover the calls that return.
 - A layout matches each distance that you gave with one pair of its points. Each pair is either matched exactly once or listed once as unmeasured, with its real distance, and never both.
 - The unmeasured pairs are in order. If you stated no count, there are none.
 - No layout is reported twice, even mirrored, rotated or paired another way.
-- If `rebuild` answers `:no_fit`, `:only` or `:several`, every layout that fits is in the answer, or its mirror image or a rotation is. So it never answers `:only` when different layouts fit.
+- `rebuild` answers `:no_fit` only if nothing fits, and never answers `:only` when different layouts fit, whether or not it skips variations.
+- If it answers `:only` or `:several`, every layout that fits is in the answer, or its mirror image or a rotation is, unless you asked to skip variations under a tolerance.
 - It answers `:too_many` only if another layout fits besides the `max_layouts` that it gives.
+- With variations skipped, no layout that you get is a variation on an earlier one. If the answer is `:too_many`, the other layout that fits isn't a variation on any of them either.
 - It takes at most `max_steps` steps, and answers `:unfinished` only once it has taken them all.
 - Once the iterator from `layouts` is finished, it has yielded every layout that fits, in one orientation.
 - If a design `is_known_shortest`, there's no shorter line, or smaller circle, on which as many points repeat no distance.
@@ -111,7 +145,8 @@ Three rules are checked on every call, and it's proved that no result gets past 
 The claims are in gaps.stet and search.stet, and the lemmas behind them are in the proofs/ folders.
 
 ## What's only tested
-- That `shapes` skips just the variations, and all of them. It's compared with brute force on small inputs, and has to find hidden layouts in larger ones. What it does yield is proved to fit, as above.
+- That `shapes` and `skip_variations` skip nothing but variations, so that a finished search has all of the shapes. They're compared with brute force on small inputs, and have to find hidden layouts in larger ones. What they do give is proved to fit, as above.
+- That `skip_variations` gives the same layouts as `shapes`, in the same order and steps, and changes nothing without a tolerance.
 - That the calls end and don't panic, as they would if one of those three checks failed.
 - That a step is short, and that larger numbers don't take more steps. The times above are measured by hand, and the tests limit the steps.
 - That a design's search stops early only once its `max_steps` have run out, and how short a design is when it isn't known to be the shortest.

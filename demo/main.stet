@@ -19,9 +19,11 @@ fn main() {
   intervals = [1, 2, 3, 4, 5, 6]
   Console.print("Around a clock: {describe(gaps.rebuild(intervals, :circle(12)))}")
 
-  // A tolerance lets the points wobble, so many layouts fit. `shapes` skips those variations.
+  // A tolerance lets the points wobble, so many layouts fit. Those variations can be skipped.
   echoes = [1205, 3098, 4296, 5703, 8797, 10_004]
   Console.print("Echoes: {describe(gaps.rebuild(echoes, tolerance: 10))}")
+  shapes = gaps.rebuild(echoes, tolerance: 10, skip_variations: true)
+  Console.print("Their shapes: {describe(shapes)}")
   for shape in gaps.shapes(echoes, tolerance: 10) {
     Console.print("  near {shape.points}")
     for k, pair in shape.pairs {

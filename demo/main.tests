@@ -8,6 +8,7 @@ test "the demo rebuilds and designs its layouts" {
     Fragments: only [0, 2, 4, 7, 10] fits
     Around a clock: [0, 1, 3, 7] or [0, 1, 4, 6]
     Echoes: more than 100 layouts fit
+    Their shapes: [0, 1205, 4299, 10003]
       near [0, 1205, 4299, 10003]
         1205 is from point 0 to point 1
         3098 is from point 1 to point 2
