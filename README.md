@@ -124,18 +124,24 @@ Each distance that's missing multiplies the time, typically by 2 to 5, so it gro
 Sixteen exact points with three missing take about 0.1 s, and up to 4 s on a line as short as 50. A crowded circle is much slower: they take up to 1 s on a circle of 500, 10 s on one of 300, and over a minute on one of 30 to 200. Even with none missing, they can take over 20 s on a circle of 60. A step takes about 10 microseconds for these, up to 0.1 s for 200 points, and a second or two for 1,000.
 
 ## What's proved
-These hold for every input, on a line or a circle, with or without a tolerance, and whichever distances are missing. They cover the calls that return.
-- A layout matches each distance that you gave with one pair of its points. Each pair is either matched exactly once or listed once as unmeasured, with its real distance, and never both.
+These hold for every input, on a line or a circle, with or without a tolerance, and whichever distances are missing. They say what's true if a call returns. That it does return, and how soon, is only tested.
+
+Of the layouts from `rebuild`, `layouts` and `shapes`:
+- Each distance that you gave is matched with one pair of points. Each pair has its real distance, and is either matched once or listed once as unmeasured, never both.
 - The unmeasured pairs are in order. If you stated no count, there are none.
 - No layout is reported twice, even mirrored, rotated or paired another way.
-- `rebuild` answers `:no_fit` only if nothing fits, and never answers `:only` when different layouts fit, whether or not it skips variations.
-- If it answers `:only` or `:several`, every layout that fits is in the answer, or its mirror image or a rotation is, unless you asked to skip variations under a tolerance.
-- It answers `:too_many` only if another layout fits besides the `max_layouts` that it gives.
-- With variations skipped, no layout that you get is a variation on an earlier one. If the answer is `:too_many`, the other layout that fits isn't a variation on any of them either.
-- It takes at most `max_steps` steps, and answers `:unfinished` only once it has taken them all.
+- With variations skipped, no layout is a variation on an earlier one.
 - Once the iterator from `layouts` is finished, it has yielded every layout that fits, in one orientation.
+
+Of the answer from `rebuild`:
+- It's `:no_fit` only if nothing fits, and never `:only` when different layouts fit, even with variations skipped.
+- `:only` and `:several` hold every layout that fits, in one orientation. The exception is when you skip variations under a tolerance: that you then get every shape is only tested.
+- It's `:too_many` only if one more layout fits besides the `max_layouts` that you get. With variations skipped, that one is a different shape from all of them.
+- It comes after at most `max_steps` steps, and is `:unfinished` only if they were all taken.
+
+Of designs and refusals:
 - If a design `is_known_shortest`, there's no shorter line, or smaller circle, on which as many points repeat no distance.
-- A call fails with `InvalidInput` exactly when its input is invalid, as described above. For a design, that's unless it has from 1 to 10^9 points.
+- A call fails with `InvalidInput` exactly when its input is invalid, as described above. A design's input is valid if it asks for 1 to 10^9 points.
 
 Three rules are checked on every call, and it's proved that no result gets past the check. A search that broke one would panic.
 - Each distance is within the tolerance of its pair's real distance.
