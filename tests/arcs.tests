@@ -1,6 +1,7 @@
 // Points that take up only a short arc of a circle.
 
-import gaps { Track }
+import gaps { Layout, Search, Track }
+import random
 import ./model
 
 test "twenty noisy points on 1% of a circle are found" {
@@ -32,4 +33,51 @@ test "an unmeasured pair is still measured the shorter way around" {
   expect gaps.rebuild([300, 500], :circle(around), point_count: 3) is :several(layouts)
     and layouts.map(layout => (layout.points, layout.unmeasured[0].distance)).sorted()
       == [([0, 200, 500], 200), ([0, 300, 800], longest)]
+}
+
+// Returns what each of the search's first steps gave.
+fn first_steps(take search: Search) -> List<Layout?> {
+  var steps = List<Layout?>()
+  while not search.is_finished() and steps.size < 300 { steps.push(search.step()) }
+  steps
+}
+
+test "a short arc takes the same steps as a line" (seed: Int, skips: Bool) {
+  var rng = random.new(seed)
+  count = rng.between(3, 12)
+  size = 10.pow(rng.between(2, 9))
+  tolerance = rng.between(0, 3)
+  missing = [0, rng.between(1, count - 2)][rng.below(2)]
+  points = model.scatter(count, size, edit rng)
+  distances = model.measure_partly(points, :line, tolerance, missing, edit rng)
+
+  // The arc is under a third of the circle, or a quarter if distances are missing.
+  parts = if missing == 0 { 3 } else { 4 }
+  around = parts * (size + 2 * tolerance) + 10.pow(rng.between(0, 12))
+  steps = [Track.line, Track.circle(around)].map(
+    track => first_steps(
+      if skips {
+        gaps.shapes(distances, track, tolerance, count)
+      } else {
+        gaps.layouts(distances, track, tolerance, count)
+      }
+    )
+  )
+
+  expect steps[0].map(step => step is none) == steps[1].map(step => step is none)
+}
+
+test "the model's layouts are found on each circle, from a crowded one to a nearly empty one" (
+  seed: Int,
+) {
+  var rng = random.new(seed)
+  count = rng.between(3, 5)
+  missing = rng.between(0, count - 2)
+  tolerance = rng.between(0, 1)
+  distances = List.filled_by(count * (count - 1) / 2 - missing, _ => rng.between(1, 4))
+  for around in 8..=22 {
+    track = Track.circle(around)
+    expect gaps.layouts(distances, track, tolerance, count).map(layout => layout.points).sorted()
+      == model.fitting(count, distances, track, tolerance)
+  }
 }
