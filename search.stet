@@ -12,6 +12,7 @@ import ./core/symmetry {
   orientations_compose,
 }
 import ./core/track { Track }
+import ./core/unrolling { unrolled }
 import ./exact/circle { CircleSearch, is_anchored, some_rotation_is_anchored }
 import ./exact/line { LineSearch }
 import ./incomplete/incomplete { IncompleteSearch, is_turned, some_orientation_is_turned }
@@ -61,12 +62,15 @@ internal fn Search.new(take measured: Measurements, variations: Variations) -> S
   claim identical(result.measured, measured) and result.variations == variations
   claim result.reported.is_empty()
 
-  method = match measured.track {
-    _ if measured.missing > 0 => Method.incomplete(IncompleteSearch.new(measured, variations))
-    _ if measured.tolerance > 0 and measured.point_count > 1 =>
-      Method.tolerant(TolerantSearch.new(measured, variations))
-    :line => Method.line(LineSearch.new(measured))
-    :circle(circumference) => Method.circle(CircleSearch.new(measured, circumference))
+  // Two lengths that fit the same distance can differ by twice the tolerance.
+  covered = Covered.new(measured.track, 2 * measured.tolerance)
+  sought = unrolled(measured)
+  method = match sought.track {
+    _ if sought.missing > 0 => Method.incomplete(IncompleteSearch.new(sought, variations, covered))
+    _ if sought.tolerance > 0 and sought.point_count > 1 =>
+      Method.tolerant(TolerantSearch.new(sought, variations, covered))
+    :line => Method.line(LineSearch.new(sought))
+    :circle(circumference) => Method.circle(CircleSearch.new(sought, circumference))
   }
 
   prove every layout: Layout {

@@ -80,6 +80,8 @@ pub fn Measurements.new(
   }
 }
 
+pub fn Measurements.on_line(self) -> Measurements { Measurements { ..self, track: :line } }
+
 fn count_points(distance_count: Size) -> Int {
   claim if succeeds { is_pair_count(distance_count, result) }
 

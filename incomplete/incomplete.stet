@@ -32,10 +32,13 @@ pub type IncompleteSearch {
 }
   claim @readings.are_from(@measured)
 
-pub fn IncompleteSearch.new(measured: Measurements, variations: Variations) -> IncompleteSearch {
-  proved require measured.missing > 0
-  claim result.variations == variations
-  claim result.covered.track == measured.track and result.covered.margin == 2 * measured.tolerance
+pub fn IncompleteSearch.new(
+  measured: Measurements,
+  variations: Variations,
+  take covered: Covered,
+) -> IncompleteSearch {
+  proved require measured.missing > 0 and covered.is_empty()
+  claim result.variations == variations and identical(result.covered, covered)
   claim every layout: List<Int> {
     if fits(layout, measured) and is_turned(layout, measured) { result.has_left(layout) }
   }
@@ -75,7 +78,7 @@ pub fn IncompleteSearch.new(measured: Measurements, variations: Variations) -> I
     arcs: forward_arcs(measured.point_count),
     sketches,
     regions,
-    covered: Covered.new(measured.track, 2 * measured.tolerance),
+    covered,
   }
 }
 

@@ -37,6 +37,7 @@ pub fn Covered.similar_to(self, points: [Int]) -> List<Int>? {
 
       least = min(least, position - layout[i])
       most = max(most, position - layout[i])
+      if most - least > @margin { break }
     }
 
     if most - least <= @margin { return layout }

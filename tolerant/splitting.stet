@@ -29,11 +29,14 @@ pub type TolerantSearch {
   pub readonly covered: Covered,
 }
 
-pub fn TolerantSearch.new(measured: Measurements, variations: Variations) -> TolerantSearch {
+pub fn TolerantSearch.new(
+  measured: Measurements,
+  variations: Variations,
+  take covered: Covered,
+) -> TolerantSearch {
   require measured.point_count >= 2
-  proved require measured.missing == 0
-  claim result.variations == variations
-  claim result.covered.track == measured.track and result.covered.margin == 2 * measured.tolerance
+  proved require measured.missing == 0 and covered.is_empty()
+  claim result.variations == variations and identical(result.covered, covered)
   claim every layout: List<Int> {
     if fits(layout, measured) and is_oriented(layout, measured.track) { result.has_left(layout) }
   }
@@ -48,9 +51,6 @@ pub fn TolerantSearch.new(measured: Measurements, variations: Variations) -> Tol
 
   var regions = List<Region>()
   if first_region(measured, windows) is some(region) { regions.push(region) }
-
-  // Two lengths that fit the same distance can differ by twice the tolerance.
-  covered = Covered.new(track, 2 * tolerance)
   TolerantSearch { track, tolerance, variations, windows, regions, covered }
 }
 
