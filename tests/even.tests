@@ -1,0 +1,29 @@
+// Evenly spaced points. Their readings come in tight clusters, so noise leaves many shapes.
+
+import gaps
+import random
+import ./model
+
+test "a gel of ten evenly spaced points gets an answer" {
+  set_time_limit(120s)
+  bands = [
+    997, 998, 1000, 1002, 1003, 1004, 1004, 1004, 1005, 1995, 1998, 1999, 2002, 2004, 2997, 3001,
+    3002, 3002, 3003, 3003, 3005, 3995, 3997, 3998, 4001, 4003, 4005, 4995, 4996, 4997, 5004, 5005,
+    5995, 5999, 5999, 6002, 7001, 7004, 8001, 8004, 9002,
+  ]
+
+  points = List.filled_by(10, i => 1000 * i)
+  match gaps.rebuild(bands, :line, 5, 100, 2_000_000, 10, skip_variations: true) {
+    :several(shapes) => expect shapes.any(one => model.is_similar(one.points, points, :line, 10))
+    :too_many(shapes) => expect shapes.size == 100
+    :no_fit | :only(_) | :unfinished(_) => panic("there should be shapes by now")
+  }
+}
+
+test "so does a complete list for fourteen" {
+  set_time_limit(120s)
+  var rng = random.new(1)
+  distances = model.measure_noisily(List.filled_by(14, i => 1000 * i), :line, 5, edit rng)
+  expect gaps.rebuild(distances, :line, 5, max_steps: 300_000, skip_variations: true)
+    is :too_many(_)
+}
