@@ -27,3 +27,25 @@ test "so does a complete list for fourteen" {
   expect gaps.rebuild(distances, :line, 5, max_steps: 300_000, skip_variations: true)
     is :too_many(_)
 }
+
+// A step takes about 3 microseconds with distances missing, and 15 without.
+test "points on a grid get an answer, with or without distances missing" {
+  set_time_limit(120s)
+  (count, marks, missing, max_steps) = each(
+    (10, 10, 0, 20_000),
+    (12, 12, 0, 300_000),
+    (14, 14, 0, 300_000),
+    (10, 10, 2, 2_000_000),
+    (10, 10, 5, 2_000_000),
+    (10, 10, 8, 2_000_000),
+    (10, 20, 4, 2_000_000),
+  )
+
+  var rng = random.new(each(2, 3))
+  points = model.scatter(count, marks, edit rng).map(mark => 1000 * mark)
+  distances = model.measure_partly(points, :line, 5, missing, edit rng)
+  answer = gaps.rebuild(distances, :line, 5, 100, Size(max_steps), count, skip_variations: true)
+  expect answer is :too_many(_)
+    or answer is :several(shapes)
+      and shapes.any(shape => model.is_similar(shape.points, points, :line, 10))
+}
