@@ -64,7 +64,7 @@ pub fn IncompleteSearch.new(
 
   var regions = List<Region>(), sketches: Sketches? = none
   if Region.up_to(length, measured.point_count) is some(whole) {
-    if needs_sketches(measured) {
+    if needs_sketches(measured, readings) {
       sketches = Sketches.new(measured, whole)
     } else {
       regions.push(whole)
@@ -84,8 +84,8 @@ pub fn IncompleteSearch.new(
 
 // A line's largest readings belong near its ends, so splitting finds their pairs quickly, however
 // crowded it is. That's lost on a circle, and fades with each distance that's missing.
-fn needs_sketches(measured: Measurements) -> Bool {
-  measured.track is :circle(_) or measured.missing > 3
+fn needs_sketches(measured: Measurements, readings: Readings) -> Bool {
+  measured.track is :circle(_) or measured.missing > 3 and not readings.run_together()
 }
 
 pub fn IncompleteSearch.is_finished(self) -> Bool {
@@ -116,7 +116,7 @@ pub fn IncompleteSearch.step(edit self) -> List<Int>? {
   if not could_explain(pairs, @readings, @measured) { return none }
 
   center = region.center()
-  if @covered.similar_to(center) is some(layout) {
+  if @covered.similar_to(center, region) is some(layout) {
     if @covered.close_in_on(layout, region) is some(choice) { split(edit @regions, region, choice) }
     return none
   }

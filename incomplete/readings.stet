@@ -30,6 +30,13 @@ pub fn Readings.meet(self, pair: Span) -> Bool {
   @distances.get(rank) is some(distance) and distance - @tolerance <= pair.high
 }
 
+// Whether noise blurs many of the readings into their neighbors. A sketch places a point only to
+// within the tolerance, so it can't tell such readings apart.
+pub fn Readings.run_together(self) -> Bool {
+  gaps = List.filled_by(@distances.size - 1, rank => @distances[rank + 1] - @distances[rank])
+  @tolerance > 0 and 3 * gaps.count(gap => gap <= 4 * @tolerance) > gaps.size
+}
+
 // Returns how many of the pairs could explain none of the readings.
 pub fn Readings.count_misses(self, pairs: [Span]) -> Int {
   claim result == pairs.count(pair => not @reach(pair))

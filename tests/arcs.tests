@@ -13,7 +13,7 @@ test "twenty noisy points on 1% of a circle are found" {
   track = Track.circle(1_000_000)
   distances = model.measure(points, track)
   expect gaps.rebuild(distances, track, 10, max_steps: 1000) is :too_many(_)
-  expect gaps.rebuild(distances, track, 10, max_steps: 200_000, skip_variations: true)
+  expect gaps.rebuild(distances, track, 10, max_steps: 30_000, skip_variations: true)
       is :several(shapes)
     and shapes.any(shape => model.is_similar(shape.points, points, track, 20))
 }

@@ -25,38 +25,67 @@ pub fn Covered.add(edit self, points: [Int]) {
 pub spec fn Covered.is_empty(self) -> Bool { @layouts.is_empty() }
 
 // Returns a covered layout that these points are similar to, in the same orientation as they are.
-pub fn Covered.similar_to(self, points: [Int]) -> List<Int>? {
+// Of several, it's the one that leaves the least of the region still to be searched.
+pub fn Covered.similar_to(self, points: [Int], region: Region) -> List<Int>? {
   claim if @is_empty() { result is none }
   claim if result is none and points.first() == 0 { not @covers(points) }
 
-  for layout in @layouts {
-    var least = 0, most = 0
-    for i, position in points {
-      invariant least == 0 or any k in 0..i { layout.get(k) == points[k] - least }
-      invariant most == 0 or any k in 0..i { layout.get(k) == points[k] - most }
+  @layouts
+    .filter(layout => are_similar(points, layout, @margin))
+    .min_by(layout => @total_overhang(layout, region))
+}
 
-      least = min(least, position - layout[i])
-      most = max(most, position - layout[i])
-      if most - least > @margin { break }
-    }
-
-    if most - least <= @margin { return layout }
+fn are_similar(points: [Int], layout: [Int], margin: Int) -> Bool {
+  claim if points.first() == 0 and layout.first() == 0 and is_near(points, layout, margin) {
+    result
   }
 
-  none
+  var least = 0, most = 0
+  for i, position in points {
+    invariant least == 0 or any k in 0..i { layout.get(k) == points[k] - least }
+    invariant most == 0 or any k in 0..i { layout.get(k) == points[k] - most }
+
+    least = min(least, position - layout[i])
+    most = max(most, position - layout[i])
+    if most - least > margin { return false }
+  }
+
+  true
 }
 
 // Given a region that has something similar to `layout`, returns a choice that keeps all of that
-// and cuts off some of the rest. Returns none if there's nothing else in the region.
+// and cuts off as much as it can of the rest. Returns none if there's nothing else in the region.
 pub fn Covered.close_in_on(self, layout: [Int], region: Region) -> Choice? {
-  for from in 0..layout.size {
-    for to in from + 1..layout.size {
-      offset = layout[to] - layout[from]
-      all = region.offset(from, to)
-      lengths = Span { low: max(all.low, offset - @margin), high: min(all.high, offset + @margin) }
-      if lengths != all { return Choice { arc: Arc { from, to }, lengths } }
+  var choice: Choice? = none, most = 0
+  for to in 0..layout.size {
+    for from in 0..to {
+      lengths = @similar_offsets(layout, from, to)
+      cut = overhang(region.offset(from, to), lengths)
+      if cut <= most { continue }
+      choice = Choice { arc: Arc { from, to }, lengths }
+      most = cut
     }
   }
 
-  none
+  choice
+}
+
+fn Covered.total_overhang(self, layout: [Int], region: Region) -> i128 {
+  var total: i128 = 0
+  for to in 0..layout.size {
+    for from in 0..to {
+      total += overhang(region.offset(from, to), @similar_offsets(layout, from, to))
+    }
+  }
+
+  total
+}
+
+fn Covered.similar_offsets(self, layout: [Int], from: Int, to: Int) -> Span {
+  Span { low: -@margin, high: @margin }.shifted(layout[to] - layout[from])
+}
+
+// Returns how much of `all` is outside `kept`.
+fn overhang(all: Span, kept: Span) -> Int {
+  max(kept.low - all.low, 0) + max(all.high - kept.high, 0)
 }

@@ -112,7 +112,7 @@ pub fn TolerantSearch.step(edit self) -> List<Int>? {
   }
 
   center = region.center()
-  if @covered.similar_to(center) is some(layout) {
+  if @covered.similar_to(center, region) is some(layout) {
     if @covered.close_in_on(layout, region) is some(choice) { split(edit @regions, region, choice) }
     return none
   }
