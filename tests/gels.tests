@@ -1,0 +1,21 @@
+// Ten points, measured so roughly that bands merge. A step takes about 2 microseconds in an
+// optimized build.
+
+import gaps
+import ./model
+
+test "a gel that's measured within 50 gives all of its shapes" {
+  set_time_limit(300s)
+  bands = [
+    283, 434, 694, 859, 1101, 1338, 1567, 1874, 2182, 2313, 2449, 2512, 2651, 2813, 2917, 3043,
+    3131, 3389, 3624, 3805, 4057, 4316, 4557, 4956, 5191, 5401, 5466, 5638, 5849, 6202, 6604, 6951,
+    7680, 8153, 8480, 8941, 9245, 10_038,
+  ]
+
+  points = [0, 1086, 1570, 3784, 4068, 5671, 6569, 6964, 9274, 10_000]
+  expect gaps.rebuild(bands, :line, 50, 100, 2_500_000, 10, skip_variations: true)
+      is :several(shapes)
+    and shapes.all(shape => shape.unmeasured.size == 7)
+    and shapes.any(shape => model.is_similar(shape.points, points, :line, 100))
+  expect gaps.rebuild(bands, :line, 50, 100, 2_500_000, 10) is :too_many(_)
+}
