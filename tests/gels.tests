@@ -2,6 +2,7 @@
 // optimized build.
 
 import gaps
+import random { Rng }
 import ./model
 
 test "a gel that's measured within 50 gives all of its shapes" {
@@ -18,4 +19,36 @@ test "a gel that's measured within 50 gives all of its shapes" {
     and shapes.all(shape => shape.unmeasured.size == 7)
     and shapes.any(shape => model.is_similar(shape.points, points, :line, 100))
   expect gaps.rebuild(bands, :line, 50, 100, 2_500_000, 10) is :too_many(_)
+}
+
+// A band that's within the tolerance of the one before merges into it.
+fn run_gel(points: [Int], tolerance: Int, edit rng: Rng) -> List<Int> {
+  var bands = List<Int>()
+  for length in model.measure_noisily(points, :line, tolerance, edit rng).sorted() {
+    if bands.last() is some(last) and length - last <= tolerance { continue }
+    bands.push(length)
+  }
+
+  bands
+}
+
+test "so does a random gel, at any tolerance up to that" {
+  set_time_limit(300s)
+  seed = each(0..8)
+  tolerance = [50, 50, 50, 50, 50, 35, 20, 10][seed]
+  var rng = random.new(seed)
+  loop {
+    points = [0, 10_000] + model.scatter(8, 9999, edit rng).map(at => at + 1)
+    bands = run_gel(points, tolerance, edit rng)
+
+    // With fewer, too many are missing, and the gel is refused.
+    if bands.size < 37 { continue }
+    expect gaps.rebuild(bands, :line, tolerance, 100, 4_000_000, 10, skip_variations: true)
+        is :several(shapes)
+      and shapes.any(shape => {
+        model.is_similar(shape.points, model.normalized(points, :line), :line, 2 * tolerance)
+      })
+
+    return
+  }
 }
