@@ -15,9 +15,11 @@ import ../tolerant/similar { Covered }
 import ../tolerant/splitting {
   Variations, is_oriented, orient, pin, some_orientation_is_kept, split,
 }
-import ../tolerant/windows { Arc, Choice, circle_goes_the_shorter_way, forward_arcs, lengths_of }
+import ../tolerant/windows { Arc, circle_goes_the_shorter_way, forward_arcs, lengths_of }
+import ./choosing { Survey }
+import ./matching { Matching }
 import ./readings {
-  Readings, are_inside, distances_over, line_is_short, only_so_many_miss, spans_miss_no_more,
+  Readings, are_inside, distances_over, line_is_short, no_ranks, only_so_many_miss,
 }
 import ./sketches { Sketches, is_anchored }
 
@@ -25,7 +27,8 @@ pub type IncompleteSearch {
   measured: Measurements,
   pub readonly variations: Variations,
   readings: Readings,
-  arcs: List<Arc>,  // One for each pair of points.
+  arcs: List<Arc>,    // One for each pair of points.
+  ranks: List<Span>,  // The readings that each arc met in the last step. Most stay the same.
   sketches: Sketches?,
   regions: List<Region>,
   pub readonly covered: Covered,
@@ -76,6 +79,7 @@ pub fn IncompleteSearch.new(
     variations,
     readings,
     arcs: forward_arcs(measured.point_count),
+    ranks: List.filled(measured.distances.size + measured.missing, no_ranks),
     sketches,
     regions,
     covered,
@@ -113,7 +117,9 @@ pub fn IncompleteSearch.step(edit self) -> List<Int>? {
   if @measured.track is :line { orient(edit region, :line) }
   if not region.tighten() { return none }
   pairs = pairs_in(region, @arcs, @measured.track)
-  if not could_explain(pairs, @readings, @measured) { return none }
+  @ranks = List.filled_by(pairs.size, i => @readings.ranks_of(pairs[i], guess: @ranks[i]))
+  matching = Matching.new(@ranks, @readings.distances.size)
+  if @readings.select(matching.left_over(), @ranks).spare_pairs() < 0 { return none }
 
   center = region.center()
   if @covered.similar_to(center, region) is some(layout) {
@@ -121,7 +127,16 @@ pub fn IncompleteSearch.step(edit self) -> List<Int>? {
     return none
   }
 
-  if @repair(center, pairs, region) is some(choice) {
+  survey = Survey {
+    readings: @readings,
+    track: @measured.track,
+    region,
+    arcs: @arcs,
+    pairs,
+    ranks: @ranks,
+  }
+
+  if survey.repair(center) is some(choice) {
     split(edit @regions, region, choice)
     return none
   }
@@ -167,64 +182,6 @@ fn pairs_in(region: Region, arcs: [Arc], track: Track) -> List<Span> {
   }
 
   pairs
-}
-
-// Whether each reading could have one of the pairs to itself.
-fn could_explain(pairs: [Span], readings: Readings, measured: Measurements) -> Bool {
-  proved require readings.are_from(measured)
-  claim every layout: List<Int> {
-    if fits(layout, measured) and are_inside(distances_of(layout, measured.track), pairs) { result }
-  }
-
-  left = readings.left_by(pairs)
-  meeting = pairs.size - left.count_misses(pairs)
-  prove every layout: List<Int> {
-    if fits(layout, measured) and are_inside(distances_of(layout, measured.track), pairs) {
-      meeting >= left.distances.size
-    }
-  } by {
-    only_so_many_miss(left, layout, measured)
-    spans_miss_no_more(left, pairs, distances_of(layout, measured.track))
-  }
-
-  meeting >= left.distances.size
-}
-
-// Returns a choice that moves a pair to the largest reading that the center leaves without one. If
-// it returns none, the center fits.
-fn IncompleteSearch.repair(self, center: [Int], pairs: [Span], region: Region) -> Choice? {
-  // A pair that has a lot of room meets a reading only by chance, so it doesn't count yet.
-  placed = List.filled_by(pairs.size, i => {
-    if pairs[i].width() > 4 * @readings.tolerance { return none }
-    distance = @measured.track.distance(center[@arcs[i].to] - center[@arcs[i].from])
-    some(Span { low: distance, high: distance })
-  })
-
-  left = @readings.left_by(placed.filter_map(pair => pair))
-  if left.distances.is_empty() { return none }
-  spare = List
-    .filled_by(pairs.size, i => i)
-    .filter(i => not (placed[i] is some(pair) and left.meet(pair)))
-  for distance in reverse left.distances {
-    window = Span { low: distance - left.tolerance, high: distance + left.tolerance }
-    i = spare.filter(each => pairs[each].overlaps(window)).max_by(each => pairs[each].high)
-      else continue
-    return Choice {
-      arc: @arcs[i],
-      lengths: lengths_for(window, @arcs[i].lengths(region), @measured.track),
-    }
-  }
-
-  panic("a region that's kept has a pair for each reading")
-}
-
-// Returns lengths that give these distances, and overlap the `possible` ones. On a circle, they may
-// have to go the longer way around.
-fn lengths_for(distances: Span, possible: Span, track: Track) -> Span {
-  :circle(around) = track else return distances
-  short = Span { ..distances, high: min(distances.high, around / 2) }
-  if short.overlaps(possible) { return short }
-  Span { low: around - short.high, high: around - short.low }
 }
 
 // Whether the layout is a solution that the search is still to come to.

@@ -9,8 +9,8 @@ import ../core/distances {
 }
 import ../core/measurements { Measurements }
 import ../core/track { Track, ascends }
-import ../tolerant/ranks { RankSet }
 import ../tolerant/region { Span }
+import ./matching { Matching }
 
 pub type Readings { pub readonly distances: List<Int>, pub readonly tolerance: Int }
   claim @distances.is_sorted()
@@ -49,40 +49,60 @@ pub fn Readings.count_misses(self, pairs: [Span]) -> Int {
 pub fn Readings.left_by(self, pairs: [Span]) -> Readings {
   claim result.tolerance == @tolerance and is_among(result.distances, @distances)
 
-  reaches = @match_with(pairs)
-
-  // A matched reading can be left over too, if its pair could move up to another that can.
-  var left = List<Int>(), lowest_left = @distances.size
-  for rank, distance in reverse @distances {
-    invariant is_among(left, @distances[rank..])
-
-    if reaches[rank] is some(reach) and reach < lowest_left { continue }
-    left.push(distance)
-    lowest_left = rank
-  }
-
-  left.reverse()
-  Readings { distances: left, tolerance: @tolerance }
+  ranks = pairs.map(pair => @ranks_of(pair))
+  @select(Matching.new(ranks, @distances.size).left_over(), []).readings
 }
 
-// Gives each pair the first reading that's free, starting with the pairs that end soonest. For each
-// reading that gets a pair, it returns the rank of the last one that the pair meets.
-fn Readings.match_with(self, pairs: [Span]) -> List<Int?> {
-  var choices = pairs.map(pair => Span {
-    low: @distances.partition_point(distance => distance + @tolerance < pair.low),
-    high: @distances.partition_point(distance => distance - @tolerance <= pair.high) - 1,
-  })
+// Returns the ranks of the readings that a pair with this span could explain. A right guess saves
+// searching for them.
+pub inline fn Readings.ranks_of(self, pair: Span, guess: Span = no_ranks) -> Span {
+  Span {
+    low: @count_below(pair.low - @tolerance, guess.low),
+    high: @count_below(pair.high + @tolerance + 1, guess.high + 1) - 1,
+  }
+}
 
-  choices.sort_by_int(ranks => ranks.high)
-  var free = RankSet.up_to(@distances.size), reaches = List<Int?>.filled(@distances.size, none)
-  for ranks in choices {
-    taken = free.first_from(ranks.low)
-    if taken > ranks.high { continue }
-    free.remove_range(taken, taken)
-    reaches[taken] = ranks.high
+pub const no_ranks = Span { low: 0, high: -1 }
+
+inline fn Readings.count_below(self, limit: Int, guess: Int) -> Int {
+  is_right = (guess == 0 or @distances[guess - 1] < limit)
+    and (guess == @distances.size or @distances[guess] >= limit)
+  if is_right { guess } else { @distances.partition_point(distance => distance < limit) }
+}
+
+// Returns the distances that could explain a reading with one of these ranks.
+pub fn Readings.window(self, ranks: Span) -> Span {
+  Span { low: @distances[ranks.low] - @tolerance, high: @distances[ranks.high] + @tolerance }
+}
+
+// Some of the readings, and the ranks among those that each pair meets.
+pub data Selection { readings: Readings, ranks: List<Span> }
+
+// `ranks` has the ranks that each pair meets among all of the readings.
+pub fn Readings.select(self, is_chosen: [Bool], ranks: [Span]) -> Selection {
+  claim result.readings.tolerance == @tolerance and is_among(result.readings.distances, @distances)
+
+  var distances = List<Int>(), chosen_before = List.filled(@distances.size + 1, 0)
+  distances.reserve(@distances.size)
+  for rank, distance in @distances {
+    invariant is_among(distances, @distances[..rank])
+
+    if is_chosen[rank] { distances.push(distance) }
+    chosen_before[rank + 1] = distances.size
   }
 
-  reaches
+  Selection {
+    readings: Readings { distances, tolerance: @tolerance },
+    ranks: ranks.map(each => Span {
+      low: chosen_before[each.low],
+      high: chosen_before[each.high + 1] - 1,
+    }),
+  }
+}
+
+// Returns how many more pairs meet the readings than they need.
+pub fn Selection.spare_pairs(self) -> Int {
+  @ranks.count(each => each.low <= each.high) - @readings.distances.size
 }
 
 // Returns the distances of two points, one of which is ahead of the other by one of these lengths.

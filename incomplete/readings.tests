@@ -38,3 +38,17 @@ test "a pair meets a reading up to both ends of the tolerance" {
   expect [6, 7, 12, 13].map(low => readings.meet(Span { low, high: low + 1 }))
     == [false, true, true, false]
 }
+
+type Rank = Int where 0 <= it <= 6
+
+test "a pair's ranks don't depend on the guess" (
+  given: [Small; 6],
+  low: Small,
+  high: Small,
+  guess: (Rank, Rank),
+) {
+  readings = Readings.new(Measurements.new(given.map(small => Int(small)), :line, 1))
+  ranks = readings.ranks_of(Span { low, high }, Span { low: guess.0, high: guess.1 - 1 })
+  expect ranks.low == given.count(distance => distance + 1 < low)
+  expect ranks.high + 1 == given.count(distance => distance - 1 <= high)
+}

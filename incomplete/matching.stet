@@ -1,0 +1,86 @@
+// Matches as many readings as it can, each with a pair of its own. It knows a reading only by its
+// rank, and a pair by the span of ranks that it meets. What it says is a hint, which its callers
+// check by counting.
+
+import ../tolerant/ranks { RankSet }
+import ../tolerant/region { Span }
+
+// The ranks that a reading's pair meets. If it has no pair, they go on past the last reading.
+type Slot { reach: Span }
+
+pub type Matching { slots: List<Slot>, unmatched: Int }
+
+// Gives each pair the first reading that's free, starting with the pairs that end soonest.
+pub fn Matching.new(pairs: [Span], reading_count: Int) -> Matching {
+  vacant = Slot { reach: Span { low: 0, high: reading_count } }
+  var slots = List.filled(reading_count, vacant), unmatched = reading_count
+  var free = FreeRanks.up_to(reading_count)
+  for ranks in by_high_end(pairs, reading_count) {
+    taken = free.first_from(ranks.low)
+    if taken <= ranks.high {
+      free.remove(taken)
+      slots[taken].reach = ranks
+      unmatched -= 1
+    }
+  }
+
+  Matching { slots, unmatched }
+}
+
+pub fn Matching.is_complete(self) -> Bool { @unmatched == 0 }
+
+// Says which readings are left over, in any of the ways to match as many. So if there are any,
+// fewer of the pairs meet them than there are readings.
+pub fn Matching.left_over(self) -> List<Bool> {
+  var is_left = List.filled(@slots.size, false), lowest_left = @slots.size
+  for rank, slot in reverse @slots {
+    // A matched reading can be left over too, if its pair could move up to another that can.
+    if slot.reach.high < lowest_left { continue }
+    is_left[rank] = true
+    lowest_left = rank
+  }
+
+  is_left
+}
+
+// This is a counting sort. A pair that's below every reading ends at -1.
+fn by_high_end(pairs: [Span], reading_count: Int) -> List<Span> {
+  var starts = List.filled(reading_count + 2, 0), total = 0
+  for ranks in pairs { starts[ranks.high + 2] += 1 }
+  for edit start in starts {
+    total += start
+    start = total
+  }
+
+  var sorted = copy pairs
+  for ranks in pairs {
+    sorted[starts[ranks.high + 1]] = ranks
+    starts[ranks.high + 1] += 1
+  }
+
+  sorted
+}
+
+// A bit for each rank, which makes a small search much quicker than a RankSet alone would.
+type FreeRanks { words: List<u64>, open_words: RankSet }
+
+// `last` must never be removed, so that every search ends.
+fn FreeRanks.up_to(last: Int) -> FreeRanks {
+  FreeRanks {
+    words: List.filled(last / 64 + 1, u64.max_value()),
+    open_words: RankSet.up_to(last / 64),
+  }
+}
+
+inline fn FreeRanks.first_from(edit self, start: Int) -> Int {
+  rest = @words[start >> 6] >> (start & 63)
+  if rest != 0 { return start + rest.trailing_zeros() }
+  word = @open_words.first_from((start >> 6) + 1)
+  64 * word + @words[word].trailing_zeros()
+}
+
+inline fn FreeRanks.remove(edit self, rank: Int) {
+  word = rank >> 6
+  @words[word] ^= u64(1) << (rank & 63)
+  if @words[word] == 0 { @open_words.remove_range(word, word) }
+}
