@@ -1,8 +1,9 @@
 // Rebuilds points from a list of distances that has some missing, with or without a tolerance.
 //
 // Like the tolerant search, it splits regions of layouts. But any pair may be unmeasured, so a
-// pair's bounds can't be narrowed to the readings. It works from the other side: each reading still
-// needs a pair, and a region is dropped once too few of its pairs can reach them.
+// pair's bounds can't just be narrowed to the readings. It works from the other side: each reading
+// still needs a pair, and a region is dropped once too few of its pairs can reach them. If there
+// are only just enough for some readings, those pairs are narrowed.
 
 part proofs/incomplete
 
@@ -12,14 +13,13 @@ import ../core/symmetry { is_orientation_of, orientation_stays_on_track, rotatio
 import ../core/track { Track }
 import ../tolerant/region { Region, Span, is_line_up_to }
 import ../tolerant/similar { Covered }
-import ../tolerant/splitting {
-  Variations, is_oriented, orient, pin, some_orientation_is_kept, split,
-}
+import ../tolerant/splitting { Variations, is_oriented, pin, some_orientation_is_kept }
 import ../tolerant/windows { Arc, circle_goes_the_shorter_way, forward_arcs, lengths_of }
 import ./choosing { Survey }
 import ./matching { Matching }
+import ./parts { Parts }
 import ./readings {
-  Readings, are_inside, distances_over, line_is_short, no_ranks, only_so_many_miss,
+  Readings, Selection, are_inside, distances_over, line_is_short, no_ranks, only_so_many_miss,
 }
 import ./sketches { Sketches, is_anchored }
 
@@ -30,7 +30,7 @@ pub type IncompleteSearch {
   arcs: List<Arc>,    // One for each pair of points.
   ranks: List<Span>,  // The readings that each arc met in the last step. Most stay the same.
   sketches: Sketches?,
-  regions: List<Region>,
+  parts: Parts,
   pub readonly covered: Covered,
 }
   claim @readings.are_from(@measured)
@@ -65,12 +65,12 @@ pub fn IncompleteSearch.new(
     }
   }
 
-  var regions = List<Region>(), sketches: Sketches? = none
+  var parts = Parts.empty(), sketches: Sketches? = none
   if Region.up_to(length, measured.point_count) is some(whole) {
     if needs_sketches(measured, readings) {
       sketches = Sketches.new(measured, whole)
     } else {
-      regions.push(whole)
+      parts = Parts.of(whole)
     }
   }
 
@@ -81,7 +81,7 @@ pub fn IncompleteSearch.new(
     arcs: forward_arcs(measured.point_count),
     ranks: List.filled(measured.distances.size + measured.missing, no_ranks),
     sketches,
-    regions,
+    parts,
     covered,
   }
 }
@@ -97,7 +97,7 @@ pub fn IncompleteSearch.is_finished(self) -> Bool {
     every layout: List<Int> { not @has_left(layout) }
   }
 
-  @regions.is_empty() and (@sketches is none or @sketches is some(more) and more.is_finished())
+  @parts.is_empty() and (@sketches is none or @sketches is some(more) and more.is_finished())
 }
 
 // Drops or splits one region, or works on the next sketch if there is none. Returns a layout if it
@@ -114,42 +114,68 @@ pub fn IncompleteSearch.step(edit self) -> List<Int>? {
   var region = try @next_region()
 
   // A sketch has already chosen where a circle starts.
-  if @measured.track is :line { orient(edit region, :line) }
-  if not region.tighten() { return none }
-  pairs = pairs_in(region, @arcs, @measured.track)
+  track = @measured.track
+  if track is :line and not orient(edit region) { return none }
+
+  pairs = pairs_in(region, @arcs, track)
   @ranks = List.filled_by(pairs.size, i => @readings.ranks_of(pairs[i], guess: @ranks[i]))
   matching = Matching.new(@ranks, @readings.distances.size)
-  if @readings.select(matching.left_over(), @ranks).spare_pairs() < 0 { return none }
+  is_scarce = if matching.is_complete() { matching.tight() } else { matching.left_over() }
+  scarce = @readings.select(is_scarce, @ranks)
+  spare_pairs = scarce.spare_pairs()
+  if spare_pairs < 0 { return none }
 
   center = region.center()
   if @covered.similar_to(center, region) is some(layout) {
-    if @covered.close_in_on(layout, region) is some(choice) { split(edit @regions, region, choice) }
+    if @covered.close_in_on(layout, region) is some(choice) { @parts.split(region, choice) }
     return none
   }
 
-  survey = Survey {
-    readings: @readings,
-    track: @measured.track,
-    region,
-    arcs: @arcs,
-    pairs,
-    ranks: @ranks,
-  }
-
+  survey = Survey { readings: @readings, track, region, arcs: @arcs, pairs, ranks: @ranks }
   if survey.repair(center) is some(choice) {
-    split(edit @regions, region, choice)
+    if track is :line and spare_pairs == 0 and not claim_pairs(scarce, @arcs, edit region) {
+      return none
+    }
+
+    @parts.split(region, choice)
     return none
   }
 
-  // The center fits. The region may hold other shapes too, so it gets another look.
-  if @variations is :skip {
-    @covered.add(center)
-    @regions.push(region)
-  } else if pin(center, region) is some(choice) {
-    split(edit @regions, region, choice)
+  // The center fits. The region may hold other shapes or layouts too.
+  if @variations is :skip { @covered.add(center) }
+  rest = if @variations is :skip {
+    @covered.close_in_on(center, region)
+  } else {
+    pin(center, region)
   }
 
+  if rest is some(choice) { @parts.split(region, choice) }
   center
+}
+
+// Leaves out most of a line's mirror images, by keeping its first gap no longer than its last.
+fn orient(edit region: Region) -> Bool {
+  last = region.point_count - 1
+  lengths = Span { low: region.offset(0, 1).low, high: region.offset(last - 1, last).high }
+  region.narrow(0, 1, lengths) and region.narrow(last - 1, last, lengths)
+}
+
+// These readings need every pair that meets them, so none of those can be unmeasured, or explain
+// another reading. Narrows a line's region to suit, and returns false if that leaves nothing.
+fn claim_pairs(tight: Selection, arcs: [Arc], edit region: Region) -> Bool {
+  // Narrowing every pair could take a very long step. The rest get their turn in a later one.
+  var allowed = 4 * region.point_count
+  for i, ranks in reverse tight.ranks {
+    if ranks.low > ranks.high { continue }
+    window = tight.readings.window(ranks)
+    lengths = arcs[i].lengths(region)
+    if window.low <= lengths.low and lengths.high <= window.high { continue }
+    if not arcs[i].narrow(edit region, window) { return false }
+    allowed -= 1
+    if allowed == 0 { break }
+  }
+
+  true
 }
 
 fn IncompleteSearch.next_region(edit self) -> Region? {
@@ -159,9 +185,12 @@ fn IncompleteSearch.next_region(edit self) -> Region? {
     }
   }
 
-  if @regions.pop() is some(region) { return region }
-  edit sketches = @sketches else return none
-  sketches.step()
+  if @parts.is_empty() and edit @sketches is some(sketches) {
+    var whole = try sketches.step()
+    if whole.tighten() { @parts = Parts.of(whole) }
+  }
+
+  @parts.pop()
 }
 
 // Returns the distances that each pair can have.
@@ -186,9 +215,7 @@ fn pairs_in(region: Region, arcs: [Arc], track: Track) -> List<Span> {
 
 // Whether the layout is a solution that the search is still to come to.
 pub spec fn IncompleteSearch.has_left(self, layout: [Int]) -> Bool {
-  @is_seeking(layout)
-    and ((any region in @regions { region.has(layout) })
-      or @sketches is some(more) and more.has_left(layout))
+  @is_seeking(layout) and (@parts.has(layout) or @sketches is some(more) and more.has_left(layout))
 }
 
 // Whether the layout is turned in a way that the search looks for.

@@ -52,3 +52,19 @@ test "a pair's ranks don't depend on the guess" (
   expect ranks.low == given.count(distance => distance + 1 < low)
   expect ranks.high + 1 == given.count(distance => distance - 1 <= high)
 }
+
+test "a reading is tight just if a second copy of it would go without a pair" (
+  given: [Small; 3],
+  ends: [(Small, Small); 5],
+) {
+  readings = Readings.new(Measurements.new(given.map(small => Int(small)), :line, 1))
+  all = readings.distances
+  pairs = ends[..].map(((low, width)) => Span { low, high: low + width / 2 })
+  ranks = pairs.map(pair => readings.ranks_of(pair))
+  matching = Matching.new(ranks, 3)
+  expect matching.is_complete() == (most_matched(all, pairs, 1) == 3)
+  if not matching.is_complete() { return }
+
+  expect matching.tight() == all.map(distance => most_matched(all + [distance], pairs, 1) == 3)
+  expect readings.select(matching.tight(), ranks).spare_pairs() == 0
+}

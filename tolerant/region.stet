@@ -80,6 +80,30 @@ pub fn Region.limit(edit self, from: Int, to: Int, span: Span) -> ignorable Bool
   @offset(from, to) != before
 }
 
+// Does what `limit` and then `tighten` would to a region that's already tight, in far less time.
+pub fn Region.narrow(edit self, from: Int, to: Int, span: Span) -> Bool {
+  require 0 <= from < @point_count, 0 <= to < @point_count
+
+  @lower(from, to, span.high) and @lower(to, from, -span.low)
+}
+
+// Lowers one bound, and each other bound that's lower by way of it.
+fn Region.lower(edit self, from: Int, to: Int, most: Int) -> Bool {
+  count = @point_count
+  if most >= @most[from * count + to] { return true }
+  if most < -@most[to * count + from] { return false }
+  for start in 0..count {
+    first_legs = @most[start * count + from] + most
+    if first_legs >= @most[start * count + to] { continue }
+    for end in 0..count {
+      bound = first_legs + @most[to * count + end]
+      @most[start * count + end] = min(@most[start * count + end], bound)
+    }
+  }
+
+  true
+}
+
 // Makes each bound as tight as the others imply, by the Floyd-Warshall algorithm. Returns false if
 // no layout meets them all.
 pub fn Region.tighten(edit self) -> Bool {

@@ -34,6 +34,19 @@ test "a tightened region has exactly the bounds of the layouts in it" (limits: L
   }
 }
 
+test "narrowing a tight region is the same as limiting and tightening it" (limits: List<Limit>) {
+  var region = Region.up_to(9, 4) else panic("four points fit")
+  for limit in limits {
+    span = Span { low: limit.most - 5, high: limit.most }
+    var narrowed = copy region
+    region.limit(limit.from, limit.to, span)
+    has_layouts = region.tighten()
+    expect narrowed.narrow(limit.from, limit.to, span) == has_layouts
+    if not has_layouts { return }
+    expect narrowed == region
+  }
+}
+
 test "a point can't be behind itself" {
   var region = Region.up_to(9, 4) else panic("four points fit")
   region.limit(0, 0, Span { low: -9, high: -1 })

@@ -200,7 +200,7 @@ pub fn pin(points: [Int], region: Region) -> Choice? {
 }
 
 // Queues the parts of a region, so that the chosen one is searched first.
-pub fn split(edit regions: List<Region>, region: Region, choice: Choice) {
+fn split(edit regions: List<Region>, region: Region, choice: Choice) {
   claim every layout: List<Int> {
     if region.has(layout) or any part in old regions { part.has(layout) } {
       any part in regions { part.has(layout) }

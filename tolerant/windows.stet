@@ -31,6 +31,10 @@ pub fn Arc.limit(self, edit region: Region, lengths: Span) -> ignorable Bool {
   region.limit(@from, @to, lengths.shifted(-@wrap))
 }
 
+pub fn Arc.narrow(self, edit region: Region, lengths: Span) -> Bool {
+  region.narrow(@from, @to, lengths.shifted(-@wrap))
+}
+
 // A part of a region, in which one arc has one of these lengths.
 pub data Choice { arc: Arc, lengths: Span }
 
