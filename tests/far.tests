@@ -1,6 +1,7 @@
 // Exact points on a line, some of them far from the rest, with distances missing.
 
 import gaps { Pair }
+import random
 import ./model
 
 test "thirty points are found when one is far from the rest" {
@@ -20,4 +21,17 @@ test "so are sixteen, of which eleven are bunched, without their three longest d
   expect gaps.rebuild(model.measure(points, :line)[..117], max_steps: 30_000, point_count: 16)
       is :only(layout)
     and layout.points == points
+}
+
+test "so are random points, however far away the others are and whichever distance is missing" {
+  (near, far) = each((49, 1), (39, 1), (28, 2), (15, 15))
+  width = each(20_000, 250_000, 500_000)
+  var rng = random.new(width + near)
+  points = model.scatter(near, width, edit rng)
+    + model.scatter(far, 1000, edit rng).map(at => 1_000_000 - at)
+  all = model.measure(points, :line)
+  lost = each(0, rng.below(all.size), all.size - 1)
+  expect gaps.rebuild(all[..lost] + all[lost + 1..], max_steps: 5000, point_count: points.size)
+      is :only(layout)
+    and layout.points == model.normalized(points, :line)
 }
