@@ -26,6 +26,40 @@ fn Survey.is_placed(self, pair: Int) -> Bool {
   @pairs[pair].width() <= placed_width * i128(@readings.tolerance)
 }
 
+// How many more pairs two groups need between them than could be unmeasured, to be worth linking.
+const surplus_to_link = 8
+
+// Where a line's ends are unmeasured, each large reading can go at either end, and its points form
+// two groups that slide past each other. Nothing rules out a wrong end until they stop sliding, so
+// the work would double with each point. This returns a choice that halves the readings
+// that a pair between the groups could meet.
+pub fn Survey.link(self) -> Choice? {
+  if @track is :circle(_) { return none }
+  var groups = List.filled_by(@region.point_count, point => point)
+  var can_miss = @pairs.size - @readings.distances.size
+  for i, arc in @arcs {
+    can_miss -= Int(@ranks[i].width() < 0)
+    if @is_placed(i) { groups[arc.to] = groups[arc.from] }
+  }
+
+  var sizes = List.filled(groups.size, 0)
+  for group in groups { sizes[group] += 1 }
+  largest = try sizes.find_max_by(size => size)
+  largest_size = replace(edit sizes[largest], 0)
+  second = try sizes.find_max_by(size => size)
+  if sizes[second] < 2 or largest_size * sizes[second] < can_miss + surplus_to_link { return none }
+
+  var best: Int? = none, fewest = @readings.distances.size
+  for i, arc in @arcs {
+    ends = (groups[arc.from], groups[arc.to])
+    if ends != (largest, second) and ends != (second, largest) or @is_placed(i) { continue }
+    if 0 <= @ranks[i].width() < fewest { (best, fewest) = (some(i), @ranks[i].width()) }
+  }
+
+  pair = try best
+  @move_to(@ranks[pair].high - fewest / 2, pair)
+}
+
 // Returns a choice that moves a pair to the largest reading that the placed pairs leave without
 // one. If it returns none, the center fits.
 pub fn Survey.repair(self, center: [Int]) -> Choice? {
@@ -47,13 +81,7 @@ fn Survey.fill_largest(self, counted: [Span]) -> Choice? {
   is_left = matching.left_over()
   for rank in reverse 0..is_left.size {
     if not is_left[rank] { continue }
-    pair = @longest_spare_pair(rank, counted, is_left) else continue
-    possible = @arcs[pair].lengths(@region)
-    var lengths = lengths_for(@readings.window(Span { low: rank, high: rank }), possible, @track)
-
-    // Ruling out the shorter lengths is often enough to show that the pair can't be this long.
-    if possible.low < lengths.low { lengths.high = possible.high }
-    return Choice { arc: @arcs[pair], lengths }
+    if @longest_spare_pair(rank, counted, is_left) is some(pair) { return @move_to(rank, pair) }
   }
 
   panic("a region that's kept has a pair for each reading")
@@ -70,6 +98,15 @@ fn Survey.longest_spare_pair(self, rank: Int, counted: [Span], is_left: [Bool]) 
   }
 
   longest
+}
+
+fn Survey.move_to(self, rank: Int, pair: Int) -> Choice {
+  possible = @arcs[pair].lengths(@region)
+  var lengths = lengths_for(@readings.window(Span { low: rank, high: rank }), possible, @track)
+
+  // Ruling out the shorter lengths is often enough to show that the pair can't be this long.
+  if possible.low < lengths.low { lengths.high = possible.high }
+  Choice { arc: @arcs[pair], lengths }
 }
 
 // Returns lengths that give these distances, and overlap the `possible` ones. On a circle, they may

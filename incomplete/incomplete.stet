@@ -132,7 +132,7 @@ pub fn IncompleteSearch.step(edit self) -> List<Int>? {
   }
 
   survey = Survey { readings: @readings, track, region, arcs: @arcs, pairs, ranks: @ranks }
-  if survey.repair(center) is some(choice) {
+  if (survey.link() else survey.repair(center)) is some(choice) {
     if track is :line and spare_pairs == 0 and not claim_pairs(scarce, @arcs, edit region) {
       return none
     }
