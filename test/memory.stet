@@ -1,29 +1,31 @@
-// Checks that memory grows with the square of the number of exact points, with distances missing.
+// Checks that without a tolerance, each kind of search needs memory that grows with only the square
+// of the number of points. The ticket allows 200 MB for 400 points, so 200 may take a quarter of
+// it.
 
-import gaps
+import gaps { Track }
 import io
 
-// Rebuilds the ticket's points without their shortest distance.
-fn rebuild(count: Int) {
-  var points: List<Int> = [16_807]
-  while points.size < count {
-    points.push(points[points.size - 1] * 16_807 % 2_147_483_647)
-  }
+const point_count = 200
+const max_bytes = 50_000_000
+const modulus = 2_147_483_647
 
-  points.sort()
-  var distances = List<Int>()
-  for i, to in points {
-    for from in points[..i] { distances.push(to - from) }
+// Takes enough steps to place every point, or stops at a layout, which is as deep as a search goes.
+fn search(track: Track, missing: Int) {
+  var points: List<Int> = [16_807], distances = List<Int>()
+  while points.size < point_count {
+    point = points[points.size - 1] * 16_807 % modulus
+    for other in points { distances.push(track.distance((point - other).abs())) }
+    points.push(point)
   }
 
   distances.sort()
-  :only(layout) = gaps.rebuild(distances[1..], point_count: count) else panic("one layout fits")
-  moved = points.map(at => at - points[0])
-  mirrored = points.reversed().map(at => points[count - 1] - at)
-  if layout.points != moved and layout.points != mirrored { panic("it's the wrong layout") }
+  var layouts = gaps.layouts(distances[missing..], track, point_count: point_count)
+  for _ in 0..600 {
+    if layouts.step() is not none { return }
+  }
 }
 
-// Returns the most bytes that this process has held, where the system says.
+// Returns the most bytes that this process has held, if the system says.
 fn peak_memory() -> Int? {
   status = io.read_text("/proc/self/status") catch _ { return none }
   line = try status.lines().first_where(each => each.starts_with("VmHWM:"))
@@ -31,13 +33,18 @@ fn peak_memory() -> Int? {
 }
 
 fn main() -> u8 {
-  rebuild(200)
-  peak = peak_memory() else {
-    io.save("{Env.get("SKIP_FILE") else panic("stet sets it")}", "this system has no /proc")
-    return 0
+  for track in [Track.line, Track.circle(modulus)] {
+    for missing in [0, 1, 3, 20] {
+      search(track, missing)
+      peak = peak_memory() else {
+        io.save("{Env.get("SKIP_FILE") else panic("stet sets it")}", "this system has no /proc")
+        return 0
+      }
+
+      Console.print("{missing} missing on a {track}: {peak / 1_000_000} MB so far")
+      if peak > max_bytes { return 1 }
+    }
   }
 
-  // Four hundred points may take 200 MB, so half as many may take a quarter of that.
-  Console.print("200 points took {peak / 1_000_000} MB")
-  if peak < 50_000_000 { 0 } else { 1 }
+  0
 }
