@@ -1,17 +1,47 @@
-// The parts of a region that are still to be searched. Each of them is tight.
+// The parts of a region that are still to be searched.
+//
+// A search goes about as deep as there are points, and a region has a bound for each pair, so
+// keeping one for each part would take cubic memory. Only the newest parts keep theirs. The others
+// are worked out again, from the choices that led to them.
 
 import ../tolerant/region { Region, Span }
-import ../tolerant/windows { Choice }
+import ../tolerant/windows { Arc, Choice }
 
-pub type Parts { waiting: List<Region> }
+const regions_kept = 32
 
-pub fn Parts.empty() -> Parts { Parts { waiting: [] } }
+// The layouts that meet the first `depth` choices of the path, and then this one.
+type Part { depth: Int, choice: Choice, region: Region? }
 
-pub fn Parts.of(take whole: Region) -> Parts { Parts { waiting: [whole] } }
+pub type Parts {
+  whole: Region?,
+  path: List<Choice>,  // The choices that lead to the region that was popped last.
+  waiting: List<Part>,
+}
+
+pub fn Parts.empty() -> Parts { Parts { whole: none, path: [], waiting: [] } }
+
+// The region has to be tight.
+pub fn Parts.of(take whole: Region) -> Parts {
+  arc = Arc { from: 0, to: 0 }
+  everything = Choice { arc, lengths: arc.lengths(whole) }
+  Parts { whole, path: [], waiting: [Part { depth: 0, choice: everything, region: whole }] }
+}
 
 pub fn Parts.is_empty(self) -> Bool { @waiting.is_empty() }
 
-pub fn Parts.pop(edit self) -> Region? { @waiting.pop() }
+// Takes out the newest part, and returns it as a tight region if it holds anything.
+pub fn Parts.pop(edit self) -> Region? {
+  Part { depth, choice, region } = try @waiting.pop()
+  @path.truncate(depth)
+  @path.push(choice)
+  region else @retrace()
+}
+
+fn Parts.retrace(self) -> Region? {
+  var region = try @whole
+  for choice in @path { choice.arc.limit(edit region, choice.lengths) }
+  if region.tighten() { region } else { none }
+}
 
 // Queues the parts of the region that was popped last, so that the chosen one is searched first.
 pub fn Parts.split(edit self, take region: Region, choice: Choice) {
@@ -24,9 +54,22 @@ pub fn Parts.split(edit self, take region: Region, choice: Choice) {
 }
 
 fn Parts.push(edit self, take region: Region, choice: Choice) {
-  if choice.arc.narrow(edit region, choice.lengths) { @waiting.push(region) }
+  if not choice.arc.narrow(edit region, choice.lengths) { return }
+  if @waiting.size >= regions_kept { @waiting[@waiting.size - regions_kept].region = none }
+  @waiting.push(Part { depth: @path.size, choice, region })
 }
 
+// Whether the layout is in a part that's waiting.
 pub spec fn Parts.has(self, layout: [Int]) -> Bool {
-  any region in @waiting { region.has(layout) }
+  @whole is some(whole)
+    and whole.has(layout)
+    and any part in @waiting { part.has(layout) and follows(layout, @path, part.depth) }
+}
+
+spec fn Part.has(self, layout: [Int]) -> Bool {
+  @choice.has(layout) and if @region is some(region) { region.has(layout) }
+}
+
+spec fn follows(layout: [Int], path: [Choice], depth: Int) -> Bool {
+  every i, choice in path { i >= depth or choice.has(layout) }
 }

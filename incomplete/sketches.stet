@@ -106,7 +106,35 @@ pub fn Sketches.step(edit self) -> Region? {
 
   if sketch.places.size == @measured.point_count { return region_of(sketch, @whole) }
   @branches.push(try branch_from(sketch, @readings, @measured))
+  if @branches.size > branches_kept_cut {
+    @branches[@branches.size - branches_kept_cut - 1].rejoin()
+  }
+
   none
+}
+
+// A branch can have several open spans for each reading, and there can be a branch for each point.
+// That would take cubic memory, so all but the newest have their spans joined up again.
+const branches_kept_cut = 4
+
+fn Branch.rejoin(edit self) {
+  if @sketch.cut_by == 0 { return }
+  @sketch.open = joined(@sketch.open.sorted_by(span => span.low))
+  @sketch.cut_by = 0
+}
+
+// Joins each span to the one before it, if that ends just where it starts.
+fn joined(spans: [Span]) -> List<Span> {
+  var runs = List<Span>()
+  for span in spans {
+    if edit runs.last() is some(run) and run.high + 1 == span.low {
+      run.high = span.high
+    } else {
+      runs.push(span)
+    }
+  }
+
+  runs
 }
 
 // Takes out the layouts whose next point is in the last candidate.

@@ -66,3 +66,16 @@ test "ten noisy points are found, however many distances are missing" {
   shapes = all_shapes(10, model.measure_partly(points, track, 5, missing, edit rng), track, 5)
   expect shapes.any(shape => model.is_similar(shape.points, points, track, 10))
 }
+
+// The search is then deep enough to set its older branches aside, and has to come back to them.
+test "twenty points give both of the layouts that share their distances" {
+  (track, missing) = each((Track.line, 1), (Track.line, 4), (Track.circle(3_000_000), 1))
+  var rng = random.new(1)
+  (few, more) = (model.scatter(4, 1_000_000, edit rng), model.scatter(5, 1_000_000, edit rng))
+  sums = few.flat_map(a => more.map(b => a + b))
+  differences = few.flat_map(a => more.map(b => a - b))
+  distances = model.measure(sums, track)[missing..]
+  expect gaps.rebuild(distances, track, max_steps: 1_000_000, point_count: 20) is :several(layouts)
+    and layouts.map(layout => layout.points).sorted()
+      == [model.normalized(sums, track), model.normalized(differences, track)].sorted()
+}

@@ -201,3 +201,5 @@ pub spec fn Windows.admit(self, layout: [Int]) -> Bool {
 pub spec fn Arc.length_in(self, layout: [Int]) -> Int {
   (layout.get(@to) else 0) - (layout.get(@from) else 0) + @wrap
 }
+
+pub spec fn Choice.has(self, layout: [Int]) -> Bool { @lengths.has(@arc.length_in(layout)) }
