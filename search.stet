@@ -12,12 +12,12 @@ import ./core/symmetry {
   orientations_compose,
 }
 import ./core/track { Track }
-import ./core/unrolling { unrolled }
 import ./exact/circle { CircleSearch, is_anchored, some_rotation_is_anchored }
 import ./exact/line { LineSearch }
 import ./incomplete/incomplete { IncompleteSearch, is_turned, some_orientation_is_turned }
 import ./tolerant/similar { Covered, are_different_shapes, is_variation, turning_keeps_variation }
 import ./tolerant/splitting { TolerantSearch, Variations, is_oriented, some_orientation_is_kept }
+import ./unrolling { line_orientation_holds_on_track, unrolled }
 
 type Method =
   | line(LineSearch)
@@ -77,7 +77,7 @@ internal fn Search.new(take measured: Measurements, variations: Variations) -> S
     if is_solution(layout, measured) { method.has_orientation_left(layout.points, measured.track) }
   } by {
     explaining_layout_fits(layout, measured)
-    some_orientation_is_sought(layout.points, measured)
+    some_unrolling_is_sought(layout.points, measured, sought)
   }
 
   Search { measured, variations, method }

@@ -80,7 +80,11 @@ pub fn Measurements.new(
   }
 }
 
-pub fn Measurements.on_line(self) -> Measurements { Measurements { ..self, track: :line } }
+pub fn Measurements.on_line(self) -> Measurements {
+  claim result.track is :line and result.is_like(self)
+
+  Measurements { ..self, track: :line }
+}
 
 fn count_points(distance_count: Size) -> Int {
   claim if succeeds { is_pair_count(distance_count, result) }
@@ -116,6 +120,14 @@ pub spec fn Measurements.is_exactly(
     and @track == track
     and @tolerance == tolerance
     and @stated_count == stated_count
+}
+
+// Whether they differ in nothing but their track.
+pub spec fn Measurements.is_like(self, other: Measurements) -> Bool {
+  @distances == other.distances
+    and @tolerance == other.tolerance
+    and @point_count == other.point_count
+    and @missing == other.missing
 }
 
 pub spec fn is_valid_input(

@@ -7,7 +7,9 @@
 
 part proofs/incomplete
 
-import ../core/distances { Ordering, distances_of, fits, is_within, missing_pair_has_point }
+import ../core/distances {
+  Ordering, distances_of, fits, fitting_points_are_on_track, is_within, missing_pair_has_point,
+}
 import ../core/measurements { Measurements }
 import ../core/symmetry { is_orientation_of, orientation_stays_on_track, rotation_of }
 import ../core/track { Track }
@@ -19,7 +21,7 @@ import ./choosing { Survey }
 import ./matching { Matching }
 import ./parts { Parts }
 import ./readings {
-  Readings, Selection, are_inside, distances_over, line_is_short, no_ranks, only_so_many_miss,
+  Readings, Selection, are_inside, distances_over, no_pair_is_far, no_ranks, readings_need_pairs,
 }
 import ./sketches { Sketches, is_anchored }
 
@@ -60,7 +62,15 @@ pub fn IncompleteSearch.new(
     }
   } by {
     if measured.track is :line {
-      line_is_short(readings, largest + measured.tolerance, layout, measured)
+      fitting_points_are_on_track(layout, measured)
+      no_pair_is_far(
+        0,
+        layout[layout.size - 1],
+        readings,
+        largest + measured.tolerance,
+        layout,
+        measured,
+      )
       line_is_anchored(layout, measured)
     }
   }
@@ -118,10 +128,8 @@ pub fn IncompleteSearch.step(edit self) -> List<Int>? {
   if track is :line and not orient(edit region) { return none }
 
   pairs = pairs_in(region, @arcs, track)
-  @ranks = List.filled_by(pairs.size, i => @readings.ranks_of(pairs[i], guess: @ranks[i]))
-  matching = Matching.new(@ranks, @readings.distances.size)
-  is_scarce = if matching.is_complete() { matching.tight() } else { matching.left_over() }
-  scarce = @readings.select(is_scarce, @ranks)
+  @ranks = ranks_of(pairs, @readings, guesses: @ranks)
+  scarce = scarce_readings(@readings, @ranks, @measured)
   spare_pairs = scarce.spare_pairs()
   if spare_pairs < 0 { return none }
 
@@ -155,14 +163,49 @@ pub fn IncompleteSearch.step(edit self) -> List<Int>? {
 
 // Leaves out most of a line's mirror images, by keeping its first gap no longer than its last.
 fn orient(edit region: Region) -> Bool {
+  claim every layout: List<Int> {
+    if is_oriented(layout, :line) and (old region).has(layout) { result and region.has(layout) }
+  }
+
   last = region.point_count - 1
   lengths = Span { low: region.offset(0, 1).low, high: region.offset(last - 1, last).high }
   region.narrow(0, 1, lengths) and region.narrow(last - 1, last, lengths)
 }
 
+fn ranks_of(pairs: [Span], readings: Readings, guesses: [Span]) -> List<Span> {
+  claim every actual: List<Int> {
+    if are_inside(actual, pairs) { readings.are_ranked(result, actual) }
+  }
+
+  List.filled_by(pairs.size, i => readings.ranks_of(pairs[i], guesses[i]))
+}
+
+// Returns readings that have too few pairs, or if there are none, those that have just enough.
+fn scarce_readings(readings: Readings, ranks: [Span], measured: Measurements) -> Selection {
+  proved require readings.are_from(measured)
+  claim every layout: List<Int> {
+    actual = distances_of(layout, measured.track)
+    if fits(layout, measured) and readings.are_ranked(ranks, actual) { result.is_served_by(actual) }
+  } by {
+    if fits(layout, measured) and readings.are_ranked(ranks, distances_of(layout, measured.track)) {
+      readings_need_pairs(result, layout, measured)
+    }
+  }
+
+  matching = Matching.new(ranks, readings.distances.size)
+  is_scarce = if matching.is_complete() { matching.tight() } else { matching.left_over() }
+  readings.select(is_scarce, ranks)
+}
+
 // These readings need every pair that meets them, so none of those can be unmeasured, or explain
 // another reading. Narrows a line's region to suit, and returns false if that leaves nothing.
 fn claim_pairs(tight: Selection, arcs: [Arc], edit region: Region) -> Bool {
+  claim every layout: List<Int> {
+    if (old region).has(layout) and tight.takes_every_pair(lengths_of(arcs, layout)) {
+      result and region.has(layout)
+    }
+  }
+
   // Narrowing every pair could take a very long step. The rest get their turn in a later one.
   var allowed = 4 * region.point_count
   for i, ranks in reverse tight.ranks {
@@ -181,7 +224,11 @@ fn claim_pairs(tight: Selection, arcs: [Arc], edit region: Region) -> Bool {
 fn IncompleteSearch.next_region(edit self) -> Region? {
   claim every layout: List<Int> {
     if (old self).has_left(layout) {
-      @has_left(layout) or @is_seeking(layout) and result is some(region) and region.has(layout)
+      @has_left(layout)
+        or @is_seeking(layout)
+          and @parts.is_at(layout)
+          and result is some(region)
+          and region.has(layout)
     }
   }
 

@@ -17,20 +17,39 @@ pub type Parts {
   path: List<Choice>,  // The choices that lead to the region that was popped last.
   waiting: List<Part>,
 }
+  claim every j, part in @waiting {
+    0 <= part.depth <= @path.size and every i in 0..j { @waiting[i].depth <= part.depth }
+  }
 
 pub fn Parts.empty() -> Parts { Parts { whole: none, path: [], waiting: [] } }
 
 // The region has to be tight.
 pub fn Parts.of(take whole: Region) -> Parts {
+  claim every layout: List<Int> {
+    if whole.has(layout) { result.has(layout) }
+  }
+
   arc = Arc { from: 0, to: 0 }
   everything = Choice { arc, lengths: arc.lengths(whole) }
   Parts { whole, path: [], waiting: [Part { depth: 0, choice: everything, region: whole }] }
 }
 
-pub fn Parts.is_empty(self) -> Bool { @waiting.is_empty() }
+pub fn Parts.is_empty(self) -> Bool {
+  claim if result {
+    every layout: List<Int> { not @has(layout) }
+  }
+
+  @waiting.is_empty()
+}
 
 // Takes out the newest part, and returns it as a tight region if it holds anything.
 pub fn Parts.pop(edit self) -> Region? {
+  claim every layout: List<Int> {
+    if (old self).has(layout) {
+      @has(layout) or @is_at(layout) and result is some(region) and region.has(layout)
+    }
+  }
+
   Part { depth, choice, region } = try @waiting.pop()
   @path.truncate(depth)
   @path.push(choice)
@@ -38,6 +57,10 @@ pub fn Parts.pop(edit self) -> Region? {
 }
 
 fn Parts.retrace(self) -> Region? {
+  claim every layout: List<Int> {
+    if @is_at(layout) { result is some(region) and region.has(layout) }
+  }
+
   var region = try @whole
   for choice in @path { choice.arc.limit(edit region, choice.lengths) }
   if region.tighten() { region } else { none }
@@ -45,6 +68,10 @@ fn Parts.retrace(self) -> Region? {
 
 // Queues the parts of the region that was popped last, so that the chosen one is searched first.
 pub fn Parts.split(edit self, take region: Region, choice: Choice) {
+  claim every layout: List<Int> {
+    if (old self).has(layout) or (old self).is_at(layout) and region.has(layout) { @has(layout) }
+  }
+
   all = choice.arc.lengths(region)
   longer = Span { ..all, low: choice.lengths.high + 1 }
   shorter = Span { ..all, high: choice.lengths.low - 1 }
@@ -54,6 +81,14 @@ pub fn Parts.split(edit self, take region: Region, choice: Choice) {
 }
 
 fn Parts.push(edit self, take region: Region, choice: Choice) {
+  claim identical(@whole, old @whole) and @path == old @path
+  claim every layout: List<Int> {
+    if (old self).has(layout)
+        or @is_at(layout) and (old region).has(layout) and choice.has(layout) {
+      @has(layout)
+    }
+  }
+
   if not choice.arc.narrow(edit region, choice.lengths) { return }
   if @waiting.size >= regions_kept { @waiting[@waiting.size - regions_kept].region = none }
   @waiting.push(Part { depth: @path.size, choice, region })
@@ -64,6 +99,11 @@ pub spec fn Parts.has(self, layout: [Int]) -> Bool {
   @whole is some(whole)
     and whole.has(layout)
     and any part in @waiting { part.has(layout) and follows(layout, @path, part.depth) }
+}
+
+// Whether the layout meets the choices that lead to the region that was popped last.
+pub spec fn Parts.is_at(self, layout: [Int]) -> Bool {
+  @whole is some(whole) and whole.has(layout) and follows(layout, @path, @path.size)
 }
 
 spec fn Part.has(self, layout: [Int]) -> Bool {

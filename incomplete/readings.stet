@@ -56,6 +56,10 @@ pub fn Readings.left_by(self, pairs: [Span]) -> Readings {
 // Returns the ranks of the readings that a pair with this span could explain. A right guess saves
 // searching for them.
 pub inline fn Readings.ranks_of(self, pair: Span, guess: Span = no_ranks) -> Span {
+  claim every actual: Int {
+    if pair.has(actual) { @is_ranked(result, actual) }
+  }
+
   Span {
     low: @count_below(pair.low - @tolerance, guess.low),
     high: @count_below(pair.high + @tolerance + 1, guess.high + 1) - 1,
@@ -65,6 +69,8 @@ pub inline fn Readings.ranks_of(self, pair: Span, guess: Span = no_ranks) -> Spa
 pub const no_ranks = Span { low: 0, high: -1 }
 
 inline fn Readings.count_below(self, limit: Int, guess: Int) -> Int {
+  claim every rank, distance in @distances { (rank < result) == (distance < limit) }
+
   is_right = (guess == 0 or @distances[guess - 1] < limit)
     and (guess == @distances.size or @distances[guess] >= limit)
   if is_right { guess } else { @distances.partition_point(distance => distance < limit) }
@@ -72,6 +78,10 @@ inline fn Readings.count_below(self, limit: Int, guess: Int) -> Int {
 
 // Returns the distances that could explain a reading with one of these ranks.
 pub fn Readings.window(self, ranks: Span) -> Span {
+  claim every actual: Int {
+    if @is_near(actual) and @is_ranked(ranks, actual) { result.has(actual) }
+  }
+
   Span { low: @distances[ranks.low] - @tolerance, high: @distances[ranks.high] + @tolerance }
 }
 
@@ -81,11 +91,25 @@ pub data Selection { readings: Readings, ranks: List<Span> }
 // `ranks` has the ranks that each pair meets among all of the readings.
 pub fn Readings.select(self, is_chosen: [Bool], ranks: [Span]) -> Selection {
   claim result.readings.tolerance == @tolerance and is_among(result.readings.distances, @distances)
+  claim every actual: List<Int> {
+    if @are_ranked(ranks, actual) { result.readings.are_ranked(result.ranks, actual) }
+  }
 
   var distances = List<Int>(), chosen_before = List.filled(@distances.size + 1, 0)
   distances.reserve(@distances.size)
   for rank, distance in @distances {
     invariant is_among(distances, @distances[..rank])
+    invariant chosen_before.size == @distances.size + 1
+    invariant every chosen in distances { rank > 0 and chosen <= @distances[rank - 1] }
+    invariant every done in 0..=rank {
+      chosen_before[done] <= distances.size and every k, chosen in distances {
+        if k < chosen_before[done] {
+          done > 0 and chosen <= @distances[done - 1]
+        } else {
+          done < rank and chosen >= @distances[done]
+        }
+      }
+    }
 
     if is_chosen[rank] { distances.push(distance) }
     chosen_before[rank + 1] = distances.size
@@ -129,6 +153,30 @@ pub spec fn Readings.is_close(self, actual: Int, given: Int) -> Bool {
 
 pub spec fn Readings.is_near(self, actual: Int) -> Bool {
   any given in @distances { @is_close(actual, given) }
+}
+
+// Whether the readings before these ranks are too short for the distance, and those after too long.
+pub spec fn Readings.is_ranked(self, ranks: Span, actual: Int) -> Bool {
+  every rank, given in @distances {
+    (if rank < ranks.low { given + @tolerance < actual })
+      and if rank > ranks.high { given - @tolerance > actual }
+  }
+}
+
+pub spec fn Readings.are_ranked(self, ranks: [Span], actual: [Int]) -> Bool {
+  ranks.size == actual.size and every i, each in ranks { @is_ranked(each, actual[i]) }
+}
+
+// Whether enough of the pairs meet the readings, and if none is to spare, each explains one.
+pub spec fn Selection.is_served_by(self, actual: [Int]) -> Bool {
+  meeting = @ranks.count(each => each.low <= each.high)
+  meeting > @readings.distances.size
+    or meeting == @readings.distances.size and @takes_every_pair(actual)
+}
+
+pub spec fn Selection.takes_every_pair(self, actual: [Int]) -> Bool {
+  @readings.are_ranked(@ranks, actual)
+    and every i, each in @ranks { each.low > each.high or @readings.is_near(actual[i]) }
 }
 
 pub spec fn Readings.reach(self, pair: Span) -> Bool {

@@ -118,6 +118,10 @@ pub fn Sketches.step(edit self) -> Region? {
 const branches_kept_cut = 4
 
 fn Branch.rejoin(edit self) {
+  claim every layout: List<Int> {
+    if (old self).has(layout) { @has(layout) }
+  }
+
   if @sketch.cut_by == 0 { return }
   @sketch.open = joined(@sketch.open.sorted_by(span => span.low))
   @sketch.cut_by = 0
@@ -125,10 +129,18 @@ fn Branch.rejoin(edit self) {
 
 // Joins each span to the one before it, if that ends just where it starts.
 fn joined(spans: [Span]) -> List<Span> {
+  claim every position: Int {
+    if covers(spans, position) { covers(result, position) }
+  }
+
   var runs = List<Span>()
-  for span in spans {
+  for done, span in spans {
+    invariant every position: Int {
+      if covers(spans[..done], position) { covers(runs, position) }
+    }
+
     if edit runs.last() is some(run) and run.high + 1 == span.low {
-      run.high = span.high
+      run = Span { low: min(run.low, span.low), high: max(run.high, span.high) }
     } else {
       runs.push(span)
     }

@@ -84,6 +84,37 @@ spec fn is_sought(points: [Int], measured: Measurements) -> Bool {
   }
 }
 
+proof fn some_unrolling_is_sought(points: List<Int>, measured: Measurements, sought: Measurements) {
+  spec track = measured.track
+
+  require fits(points, measured), sought.track == track or sought.track is :line
+  require any flat: List<Int> {
+    is_orientation_of(flat, points, track) and fits(flat, sought)
+  }
+
+  claim any turned: List<Int> {
+    is_orientation_of(turned, points, track) and is_sought(turned, sought)
+  }
+
+  fitting_points_are_on_track(points, measured)
+  prove every flat: List<Int> {
+    if is_orientation_of(flat, points, track) and fits(flat, sought) {
+      any turned: List<Int> {
+        is_orientation_of(turned, points, track) and is_sought(turned, sought)
+      }
+    }
+  } by {
+    fitting_points_are_on_track(flat, sought)
+    some_orientation_is_sought(flat, sought)
+    prove every turned: List<Int> {
+      if is_orientation_of(turned, flat, sought.track) { is_orientation_of(turned, points, track) }
+    } by {
+      if sought.track is :line { line_orientation_holds_on_track(turned, flat, track) }
+      orientations_compose(turned, flat, points, track)
+    }
+  }
+}
+
 proof fn some_orientation_is_sought(points: List<Int>, measured: Measurements) {
   spec track = measured.track
 

@@ -83,12 +83,20 @@ pub fn Region.limit(edit self, from: Int, to: Int, span: Span) -> ignorable Bool
 // Does what `limit` and then `tighten` would to a region that's already tight, in far less time.
 pub fn Region.narrow(edit self, from: Int, to: Int, span: Span) -> Bool {
   require 0 <= from < @point_count, 0 <= to < @point_count
+  claim every layout: List<Int> {
+    if (old self).has(layout) and span.has(layout[to] - layout[from]) { result and @has(layout) }
+  }
 
   @lower(from, to, span.high) and @lower(to, from, -span.low)
 }
 
 // Lowers one bound, and each other bound that's lower by way of it.
 fn Region.lower(edit self, from: Int, to: Int, most: Int) -> Bool {
+  proved require 0 <= from < @point_count, 0 <= to < @point_count
+  claim every layout: List<Int> {
+    if (old self).has(layout) and layout[to] - layout[from] <= most { result and @has(layout) }
+  }
+
   count = @point_count
   if most >= @most[from * count + to] { return true }
   if most < -@most[to * count + from] { return false }
@@ -96,6 +104,12 @@ fn Region.lower(edit self, from: Int, to: Int, most: Int) -> Bool {
     first_legs = @most[start * count + from] + most
     if first_legs >= @most[start * count + to] { continue }
     for end in 0..count {
+      invariant every layout: List<Int> {
+        if (old self).has(layout) and layout[to] - layout[from] <= most {
+          @has(layout) and layout[to] - layout[start] <= first_legs
+        }
+      }
+
       bound = first_legs + @most[to * count + end]
       @most[start * count + end] = min(@most[start * count + end], bound)
     }

@@ -32,6 +32,13 @@ pub fn Arc.limit(self, edit region: Region, lengths: Span) -> ignorable Bool {
 }
 
 pub fn Arc.narrow(self, edit region: Region, lengths: Span) -> Bool {
+  claim region.point_count == old region.point_count
+  claim every layout: List<Int> {
+    if (old region).has(layout) and lengths.has(@length_in(layout)) {
+      result and region.has(layout)
+    }
+  }
+
   region.narrow(@from, @to, lengths.shifted(-@wrap))
 }
 

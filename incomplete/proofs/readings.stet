@@ -104,21 +104,84 @@ pub proof fn misses_add_up(
   }
 }
 
-// On a longer line, the ends would miss each other, and each other point would miss one of them.
-pub proof fn line_is_short(readings: Readings, reach: Int, layout: [Int], measured: Measurements) {
-  require fits(layout, measured), measured.track is :line, measured.missing > 0
+// If each other point misses one of the placed points, those misses all have to be unmeasured.
+pub proof fn each_other_point_misses(
+  readings: Readings,
+  placed: [Int],
+  layout: [Int],
+  measured: Measurements,
+) {
+  require fits(layout, measured), is_part_of(placed, layout)
   require readings.are_from(measured), readings.distances.size == measured.distances.size
-  require 0 <= reach, every given in readings.distances { given + readings.tolerance <= reach }
-  claim layout.size > 0 and layout[layout.size - 1] <= 2 * reach
+  require every point in layout {
+    placed.has(point) or readings.misses_from(point, placed, measured.track) >= 1
+  }
+
+  claim readings.misses_among(placed, measured.track) + layout.size - placed.size
+    <= measured.missing
 
   fitting_points_are_on_track(layout, measured)
-  length = layout[layout.size - 1]
-  if length > 2 * reach {
-    ends = [0, length]
-    only_so_many_miss(readings, layout, measured)
-    unplaced_points_complete_it(readings, ends, layout, :line)
-    misses_add_up(readings, ends, unplaced_in(layout, ends), 1, :line)
-    missing_point_has_pair([], ends, length, 0, :line)
-    prove readings.misses_among(ends, :line) >= 1
+  only_so_many_miss(readings, layout, measured)
+  unplaced_points_complete_it(readings, placed, layout, measured.track)
+  misses_add_up(readings, placed, unplaced_in(layout, placed), 1, measured.track)
+}
+
+// Any farther apart, they would miss each other, and each other point would miss one of them.
+pub proof fn no_pair_is_far(
+  a: Int,
+  b: Int,
+  readings: Readings,
+  reach: Int,
+  layout: [Int],
+  measured: Measurements,
+) {
+  require fits(layout, measured), measured.missing > 0, layout.has(a), layout.has(b)
+  require readings.are_from(measured), readings.distances.size == measured.distances.size
+  require 0 <= reach, every given in readings.distances { given + readings.tolerance <= reach }
+  claim measured.track.between(a, b) <= 2 * reach
+
+  fitting_points_are_on_track(layout, measured)
+  track = measured.track
+  if track.between(a, b) > 2 * reach {
+    ends = [a, b]
+    prove every point in layout {
+      ends.has(point) or readings.misses_from(point, ends, track) >= 1
+    } by {
+      prove any far in distances_from(point, ends, track) { far > reach }
+    }
+
+    each_other_point_misses(readings, ends, layout, measured)
+    missing_point_has_pair([], ends, b, a, track)
+    prove readings.misses_among(ends, track) >= 1
+  }
+}
+
+// A layout that fits has a pair for each reading. If none is to spare, each of them explains one.
+pub proof fn readings_need_pairs(selection: Selection, layout: [Int], measured: Measurements) {
+  spec actual = distances_of(layout, measured.track)
+
+  require fits(layout, measured), selection.readings.are_from(measured)
+  require selection.readings.are_ranked(selection.ranks, actual)
+
+  claim selection.is_served_by(actual)
+
+  only_so_many_miss(selection.readings, layout, measured)
+  prove actual.size == measured.distances.size + measured.missing
+  ranks_miss_no_more(selection.readings, selection.ranks, actual)
+}
+
+proof fn ranks_miss_no_more(readings: Readings, ranks: [Span], actual: [Int]) {
+  spec meeting = ranks.count(each => each.low <= each.high)
+
+  require readings.are_ranked(ranks, actual)
+  decreases ranks.size
+
+  claim meeting + readings.misses_in(actual) >= actual.size
+  claim if meeting + readings.misses_in(actual) == actual.size {
+    every i, each in ranks { each.low > each.high or readings.is_near(actual[i]) }
+  }
+
+  if ranks.size > 0 {
+    ranks_miss_no_more(readings, ranks[..ranks.size - 1], actual[..ranks.size - 1])
   }
 }

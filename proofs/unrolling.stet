@@ -1,0 +1,115 @@
+// Why a layout whose distances can't reach around a circle has a rotation that fits on a line.
+
+part of unrolling
+
+spec fn is_within_reach(readings: Readings, reach: Int, measured: Measurements) -> Bool {
+  readings.are_from(measured)
+    and readings.distances.size == measured.distances.size
+    and 0 <= reach
+    and every given in readings.distances { given + readings.tolerance <= reach }
+}
+
+spec fn cannot_reach_around(around: Int, reach: Int, measured: Measurements) -> Bool {
+  measured.track == :circle(around)
+    and (4 * reach < around or measured.missing == 0 and 3 * reach < around)
+}
+
+proof fn some_rotation_fits_on_line(
+  layout: List<Int>,
+  readings: Readings,
+  reach: Int,
+  around: Int,
+  measured: Measurements,
+  flat: Measurements,
+) {
+  require fits(layout, measured), is_within_reach(readings, reach, measured)
+  require cannot_reach_around(around, reach, measured), around <= Int.max_value()
+  require flat.track is :line, flat.is_like(measured)
+  claim any turned: List<Int> {
+    is_orientation_of(turned, layout, measured.track) and fits(turned, flat)
+  }
+
+  // It starts at the first point that's past halfway, if there is one.
+  fitting_points_are_on_track(layout, measured)
+  start = layout.find_where(point => 2 * point > around) else 0
+  rotation = rotation_of(layout, start, around)
+  if start > 1 {
+    no_three_surround_the_center(
+      layout[start - 1],
+      layout[start],
+      layout,
+      readings,
+      reach,
+      around,
+      measured,
+    )
+  }
+
+  prove 2 * rotation[layout.size - 1] <= around
+  prove is_orientation_of(rotation, layout, measured.track)
+  orientation_stays_on_track(rotation, layout, measured.track)
+  orientation_fits(rotation, layout, measured)
+  half_a_circle_is_a_line(rotation, around)
+  prove fits(rotation, flat)
+}
+
+// Such points would have a pair that's out of reach. If four distances can't reach around, they'd
+// have two, and each other point would miss one of them, which is more than can be unmeasured.
+proof fn no_three_surround_the_center(
+  second: Int,
+  third: Int,
+  layout: [Int],
+  readings: Readings,
+  reach: Int,
+  around: Int,
+  measured: Measurements,
+) {
+  require fits(layout, measured), is_within_reach(readings, reach, measured)
+  require cannot_reach_around(around, reach, measured)
+  require layout.has(second), layout.has(third), 0 < 2 * second <= around < 2 * third
+  claim 2 * (third - second) >= around
+
+  fitting_points_are_on_track(layout, measured)
+  track = measured.track
+  if measured.missing == 0 {
+    only_so_many_miss(readings, layout, measured)
+    missing_point_has_pair([], layout, 0, second, track)
+    missing_point_has_pair([], layout, 0, third, track)
+    missing_point_has_pair([], layout, second, third, track)
+    prove every distance in distances_of(layout, track) { distance <= reach }
+  } else if 2 * (third - second) < around {
+    corners = [0, second, third]
+    prove is_part_of(corners, layout)
+    adding_a_point([], 0, track)
+    adding_a_point([0], second, track)
+    adding_a_point([0, second], third, track)
+    prove distances_of(corners, track) == [second, around - third, third - second]
+    prove every point in layout {
+      corners.has(point) or readings.misses_from(point, corners, track) >= 1
+    } by {
+      apart = distances_from(point, corners, track)
+      prove apart[0] > reach or apart[1] > reach or apart[2] > reach
+    }
+
+    each_other_point_misses(readings, corners, layout, measured)
+    no_pair_is_far(0, second, readings, reach, layout, measured)
+    no_pair_is_far(0, third, readings, reach, layout, measured)
+    no_pair_is_far(second, third, readings, reach, layout, measured)
+    prove readings.misses_among(corners, track) >= 2
+  }
+}
+
+proof fn half_a_circle_is_a_line(points: [Int], around: Int) {
+  require around <= Int.max_value(), 0 <= around, every point in points { 0 <= 2 * point <= around }
+  decreases points.size
+  claim distances_of(points, :circle(around)) == distances_of(points, :line)
+
+  if points.size > 0 { half_a_circle_is_a_line(points[..points.size - 1], around) }
+}
+
+pub proof fn line_orientation_holds_on_track(other: [Int], points: [Int], track: Track) {
+  require points.first() == 0, is_orientation_of(other, points, :line)
+  claim is_orientation_of(other, points, track)
+
+  if track is :circle(around) { prove rotation_of(points, 0, around) == points }
+}

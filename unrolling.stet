@@ -1,0 +1,57 @@
+// Points that take up only a short arc of a circle lie just as they would on a line, and a line is
+// far quicker to search.
+
+part proofs/unrolling
+
+import ./core/distances {
+  adding_a_point, distances_from, distances_of, fits, fitting_points_are_on_track, is_part_of,
+  missing_point_has_pair, orientation_fits,
+}
+import ./core/measurements { Measurements }
+import ./core/symmetry {
+  is_its_own_orientation, is_orientation_of, orientation_stays_on_track, rotation_of,
+}
+import ./core/track { Track }
+import ./incomplete/readings {
+  Readings, each_other_point_misses, no_pair_is_far, only_so_many_miss,
+}
+
+// Returns the measurements as they'd be on a line, if the same layouts fit there.
+pub fn unrolled(measured: Measurements) -> Measurements {
+  claim result.is_like(measured) and (result.track == measured.track or result.track is :line)
+  claim every layout: List<Int> {
+    if fits(layout, measured) {
+      any turned: List<Int> {
+        is_orientation_of(turned, layout, measured.track) and fits(turned, result)
+      }
+    }
+  }
+
+  prove every layout: List<Int> {
+    if fits(layout, measured) { is_orientation_of(layout, layout, measured.track) }
+  } by {
+    fitting_points_are_on_track(layout, measured)
+    is_its_own_orientation(layout, measured.track)
+  }
+
+  :circle(around) = measured.track else return measured
+  largest = measured.distances.max() else return measured
+  reach = largest + measured.tolerance
+
+  // It takes three distances to reach around a circle. Where pairs can be unmeasured, so few of
+  // them are that it takes four.
+  if (if measured.missing == 0 { 3 } else { 4 }) * reach >= around { return measured }
+  flat = measured.on_line()
+  spec readings = Readings.new(measured)
+  prove every layout: List<Int> {
+    if fits(layout, measured) {
+      any turned: List<Int> {
+        is_orientation_of(turned, layout, measured.track) and fits(turned, flat)
+      }
+    }
+  } by {
+    some_rotation_fits_on_line(layout, readings, reach, around, measured, flat)
+  }
+
+  flat
+}
