@@ -105,24 +105,27 @@ pub fn Sketches.step(edit self) -> Region? {
   }
 
   if sketch.places.size == @measured.point_count { return region_of(sketch, @whole) }
-  @branches.push(try branch_from(sketch, @readings, @measured))
-  if @branches.size > branches_kept_cut {
-    @branches[@branches.size - branches_kept_cut - 1].rejoin()
-  }
-
+  next = try branch_from(sketch, @readings, @measured)
+  if @holds_too_much() and edit @branches.last() is some(parent) { parent.rejoin() }
+  @branches.push(next)
   none
 }
 
 // A branch can have several open spans for each reading, and there can be a branch for each point.
-// That would take cubic memory, so all but the newest have their spans joined up again.
-const branches_kept_cut = 4
+// That would take cubic memory, so past this, a branch has its spans joined up while it waits.
+fn Sketches.holds_too_much(self) -> Bool {
+  spans = @branches.sum(branch => branch.sketch.open.size)
+  spans > max(spans_per_reading * @readings.distances.size, few_spans)
+}
+
+const spans_per_reading = 16
+const few_spans = 200_000
 
 fn Branch.rejoin(edit self) {
   claim every layout: List<Int> {
     if (old self).has(layout) { @has(layout) }
   }
 
-  if @sketch.cut_by == 0 { return }
   @sketch.open = joined(@sketch.open.sorted_by(span => span.low))
   @sketch.cut_by = 0
 }

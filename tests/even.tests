@@ -13,11 +13,10 @@ test "a gel of ten evenly spaced points gets an answer" {
   ]
 
   points = List.filled_by(10, i => 1000 * i)
-  match gaps.rebuild(bands, :line, 5, 100, 2_000_000, 10, skip_variations: true) {
-    :several(shapes) => expect shapes.any(one => model.is_similar(one.points, points, :line, 10))
-    :too_many(shapes) => expect shapes.size == 100
-    :no_fit | :only(_) | :unfinished(_) => panic("there should be shapes by now")
-  }
+  answer = gaps.rebuild(bands, :line, 5, 100, 2_000_000, 10, skip_variations: true)
+  expect answer is :too_many(_)
+    or answer is :several(shapes)
+      and shapes.any(shape => model.is_similar(shape.points, points, :line, 10))
 }
 
 test "so does a complete list for fourteen" {

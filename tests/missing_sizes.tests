@@ -67,7 +67,8 @@ test "ten noisy points are found, however many distances are missing" {
   expect shapes.any(shape => model.is_similar(shape.points, points, track, 10))
 }
 
-// The search is then deep enough to set its older branches aside, and has to come back to them.
+// With one missing, a line's search is deep enough to set parts aside, and has to come back to
+// them.
 test "twenty points give both of the layouts that share their distances" {
   (track, missing) = each((Track.line, 1), (Track.line, 4), (Track.circle(3_000_000), 1))
   var rng = random.new(1)
