@@ -34,7 +34,12 @@ pub fn Readings.meet(self, pair: Span) -> Bool {
 // within the tolerance, so it can't tell such readings apart.
 pub fn Readings.run_together(self) -> Bool {
   gaps = List.filled_by(@distances.size - 1, rank => @distances[rank + 1] - @distances[rank])
-  @tolerance > 0 and 3 * gaps.count(gap => gap <= 4 * @tolerance) > gaps.size
+  close = gaps.count(gap => gap <= 4 * @tolerance)
+  near = gaps.count(gap => gap <= 8 * @tolerance)
+
+  // Both ways of searching take about as long at these shares. A gel merges its closest readings,
+  // so only the second may show that it's crowded.
+  @tolerance > 0 and (3 * close > gaps.size or 9 * near > 5 * gaps.size)
 }
 
 // Returns how many of the pairs could explain none of the readings.

@@ -68,3 +68,15 @@ test "a reading is tight just if a second copy of it would go without a pair" (
   expect matching.tight() == all.map(distance => most_matched(all + [distance], pairs, 1) == 3)
   expect readings.select(matching.tight(), ranks).spare_pairs() == 0
 }
+
+// Sketches took over 40 seconds on this one, though few of its bands are very close.
+test "a gel's readings run together within 50, but not within 5" {
+  bands = [
+    82, 326, 538, 796, 856, 923, 1323, 1468, 1602, 1663, 1798, 1998, 2216, 2528, 2802, 3128, 3426,
+    3721, 4039, 5173, 5485, 5718, 6036, 6313, 6610, 6877, 7100, 7192, 7474, 7680, 8264, 8561, 8666,
+    9066, 9157, 9929, 10048,
+  ]
+
+  expect Readings.new(Measurements.new(bands, :line, 50, 10)).run_together()
+  expect not Readings.new(Measurements.new(bands, :line, 5, 10)).run_together()
+}
