@@ -186,15 +186,22 @@ fn scarce_readings(readings: Readings, ranks: [Span], measured: Measurements) ->
   claim every layout: List<Int> {
     actual = distances_of(layout, measured.track)
     if fits(layout, measured) and readings.are_ranked(ranks, actual) { result.is_served_by(actual) }
-  } by {
-    if fits(layout, measured) and readings.are_ranked(ranks, distances_of(layout, measured.track)) {
-      readings_need_pairs(result, layout, measured)
-    }
   }
 
   matching = Matching.new(ranks, readings.distances.size)
   is_scarce = if matching.is_complete() { matching.tight() } else { matching.left_over() }
-  readings.select(is_scarce, ranks)
+  scarce = readings.select(is_scarce, ranks)
+  prove scarce.readings.are_from(measured)
+  prove every layout: List<Int> {
+    if fits(layout, measured)
+        and scarce.readings.are_ranked(scarce.ranks, distances_of(layout, measured.track)) {
+      scarce.is_served_by(distances_of(layout, measured.track))
+    }
+  } by {
+    readings_need_pairs(scarce, layout, measured)
+  }
+
+  scarce
 }
 
 // These readings need every pair that meets them, so none of those can be unmeasured, or explain
