@@ -17,13 +17,13 @@ pub data Survey {
   ranks: [Span],
 }
 
-// How many tolerances a pair's distance may vary by, and still count as placed. Each link between
-// its points adds two. This value did best on gels.
-const placed_width = 16
+fn Survey.missing(self) -> Int { @pairs.size - @readings.distances.size }
 
-// A pair that has a lot of room meets a reading only by chance.
+// A pair that has a lot of room meets a reading only by chance. But the more distances are missing,
+// the less it rules out to pin a pair down, so the more room it's allowed. Trials set the numbers.
 fn Survey.is_placed(self, pair: Int) -> Bool {
-  @pairs[pair].width() <= placed_width * i128(@readings.tolerance)
+  tolerances = min(2 + 2 * @missing(), 16)
+  @pairs[pair].width() <= tolerances * i128(@readings.tolerance)
 }
 
 // How many more pairs two groups need between them than could be unmeasured, to be worth linking.
@@ -31,12 +31,14 @@ const surplus_to_link = 8
 
 // Where a line's ends are unmeasured, each large reading can go at either end, and its points form
 // two groups that slide past each other. Nothing rules out a wrong end until they stop sliding, so
-// the work would double with each point. This returns a choice that halves the readings
-// that a pair between the groups could meet.
+// the work would double with each point. This returns a choice that halves the readings that a pair
+// between the groups could meet.
 pub fn Survey.link(self) -> Choice? {
   if @track is :circle(_) { return none }
+
+  // Each point is in the group of an earlier one that it's placed against.
   var groups = List.filled_by(@region.point_count, point => point)
-  var can_miss = @pairs.size - @readings.distances.size
+  var can_miss = @missing()
   for i, arc in @arcs {
     can_miss -= Int(@ranks[i].width() < 0)
     if @is_placed(i) { groups[arc.to] = groups[arc.from] }
@@ -49,6 +51,7 @@ pub fn Survey.link(self) -> Choice? {
   second = try sizes.find_max_by(size => size)
   if sizes[second] < 2 or largest_size * sizes[second] < can_miss + surplus_to_link { return none }
 
+  // Of the pairs between the groups, take the one with the fewest readings left to try.
   var best: Int? = none, fewest = @readings.distances.size
   for i, arc in @arcs {
     ends = (groups[arc.from], groups[arc.to])
@@ -104,8 +107,9 @@ fn Survey.move_to(self, rank: Int, pair: Int) -> Choice {
   possible = @arcs[pair].lengths(@region)
   var lengths = lengths_for(@readings.window(Span { low: rank, high: rank }), possible, @track)
 
-  // Ruling out the shorter lengths is often enough to show that the pair can't be this long.
-  if possible.low < lengths.low { lengths.high = possible.high }
+  // With many missing, most regions hold nothing, and ruling out the shorter lengths often shows
+  // it.
+  if @missing() > 3 and possible.low < lengths.low { lengths.high = possible.high }
   Choice { arc: @arcs[pair], lengths }
 }
 

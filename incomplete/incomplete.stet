@@ -97,7 +97,8 @@ pub fn IncompleteSearch.new(
 }
 
 // A line's largest readings belong near its ends, so splitting finds their pairs quickly, however
-// crowded it is. That's lost on a circle, and fades with each distance that's missing.
+// crowded it is. That's lost on a circle, and fades with each distance that's missing, though it's
+// still the quicker way if the readings run together.
 fn needs_sketches(measured: Measurements, readings: Readings) -> Bool {
   measured.track is :circle(_) or measured.missing > 3 and not readings.run_together()
 }

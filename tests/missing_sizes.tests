@@ -36,6 +36,18 @@ test "a crowded line of 30 points is rebuilt with a distance missing" {
     and layout.points == model.normalized(points, :line)
 }
 
+test "so is a crowded line of 11 noisy points, without its longest" {
+  set_time_limit(120s)
+  var rng = random.new(each(0..6))
+  points = model.scatter(11, 110, edit rng)
+  distances = model.measure_noisily(points, :line, 1, edit rng).sorted()
+  expect gaps.rebuild(distances[..54], :line, 1, 100, 1_000_000, 11, skip_variations: true)
+      is :several(shapes)
+    and shapes.any(
+      shape => model.is_similar(shape.points, model.normalized(points, :line), :line, 2)
+    )
+}
+
 fn all_shapes(count: Int, distances: [Int], track: Track, tolerance: Int) -> List<Layout> {
   var search = gaps.shapes(distances, track, tolerance, count), shapes = List<Layout>()
   for _ in 0..200_000 {
