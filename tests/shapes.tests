@@ -34,3 +34,19 @@ test "on a circle, a variation is measured the same way around" {
   expect gaps.shapes([3, 6, 10], :circle(25), 2).map(layout => layout.points)
     == [[0, 3, 8], [0, 5, 13]]
 }
+
+// These are too large for the model, but the search that keeps variations is proved to miss
+// nothing.
+test "each layout of six to eight points is similar to a shape" {
+  set_time_limit(120s)
+  var rng = random.new(each(0..40))
+  count = rng.between(6, 8)
+  track = [Track.line, Track.circle(400), Track.circle(2000)][rng.below(3)]
+  spacing = [1, 20][rng.below(2)]
+  points = model.scatter(count, 400 / spacing, edit rng).map(at => at * spacing)
+  distances = model.measure_partly(points, track, 1, rng.between(0, 4), edit rng)
+  shapes = gaps.shapes(distances, track, 1, count).map(layout => layout.points)
+  for layout in gaps.layouts(distances, track, 1, count) {
+    expect shapes.any(shape => model.is_similar(shape, layout.points, track, 2))
+  }
+}
