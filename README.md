@@ -97,31 +97,50 @@ With n points, at most n - 2 distances may be missing, since with more a point c
 Limit a `point_count` that you don't control. The first layout is constructed whatever `max_steps` is, and its time and memory grow with the square of the number of points: about 1 s and 100 MB for 10,000, and 40 s and 2.5 GB for 50,000. Up to 10^9 points are accepted, and if memory runs out, the program stops.
 
 ## Speed
-These are rough times for randomly placed points.
+These are rough times for randomly placed points. Under a tolerance, they're for a whole search for shapes.
 
 | Input | Time |
 |-|-|
 | 1,000 points on a line, exact | 0.5 s |
 | 300 points on a circle of 10^9, exact | 0.3 s |
 | 1,000 points on a circle of 10^9, exact | 15 s |
-| 20 points on a line of 10,000, within 10 | 0.05 s |
+| 20 points on a line of 10,000, within 10 | 0.005 s, and rarely 0.5 s |
 | 200 points on a line of 10^9, within 1 | 30 s |
+| 10 points on a line of 10,000, within 500 | 3 s to find too many shapes, and up to 17 s |
 | 50 points on a circle of 10^9, within 1 | 8 s |
 | 10 points on a circle of 10,000, within 10 | 0.02 s |
-| 10 points on a circle of 10,000, within 50 | Seconds |
+| 15 points on a circle of 10,000, within 10 | 10 s, and sometimes over a minute |
+| 20 points on a circle of 10,000, within 10 | Over a minute, and one input took over three |
+| 10 points on a circle of 10,000, within 50 | 3 s, and up to 40 s |
+| The same, with one distance missing | Usually over a minute |
 
-The time grows exponentially once the distances, widened by the tolerance, cover much of the track. A circle gets there far sooner than a line: 20 exact points on a circle of 200 are already slow. Patterns on a circle can be slow at any scale: 30 evenly spaced points that cover two thirds of it don't finish in three minutes, and 300 points that repeat after half a turn take almost two. So set `max_steps` for input that you don't control, and limit its size too: under a tolerance, a step's time grows with the cube of the number of points, from about 10 ms at 200 to a second at 1,000. Memory grows with the square of the number of points, or faster under a tolerance, and an iterator remembers each layout that it has yielded.
+The time grows exponentially once the distances, widened by the tolerance, cover much of the track. A circle gets there far sooner than a line: 20 exact points on a circle of 200 are already slow. Patterns on a circle can be slow at any scale: 30 evenly spaced points that cover two thirds of it don't finish in three minutes, and 300 points that repeat after half a turn take almost two.
+
+A short arc takes as long as a line. An arc is short if your longest distance plus the tolerance is under a third of the circle, or under a quarter if distances are missing. Past that, it's as slow as any circle: 20 points within 10, on an arc of 10,000, take over 30 s on a circle of 28,000.
+
+Evenly spaced points leave many shapes when they're noisy, so the answer is often `:too_many`. On a line, 1,000 apart and within 5, ten take 0.02 s, or up to 1.5 s with distances missing. Fourteen to twenty take 1 to 3 s. Ten around a whole circle take about 3 s with four distances missing.
+
+So set `max_steps` for input that you don't control, and limit its size too: under a tolerance, a step's time grows with the cube of the number of points, from about 10 ms at 200 to a second at 1,000. Memory grows with the square of the number of points, or faster under a tolerance, and an iterator remembers each layout that it has yielded.
 
 ### With distances missing
 Each distance that's missing multiplies the time, typically by 2 to 5, so it grows exponentially with their number. The factor is larger for more points, and for a crowded track. These are typical times for a whole search for shapes, and an unlucky input takes ten times as long.
 
-| Input, on a line or a circle | 1 missing | 2 | 4 | 6 | 8 |
+| Input | 1 missing | 2 | 4 | 6 | 8 |
 |-|-|-|-|-|-|
-| 10 points in 10,000, within 5 | 0.002 s | 0.01 s | 0.02 s | 0.3 s | 0.5 s |
-| 16 points in 100,000, exact | 0.005 s | 0.02 s | 0.03 s | 0.1 s | 0.5 s |
-| 50 points in 1,000,000, exact | 0.3 s | 2 s | 30 s | | |
+| 10 points in 10,000, within 5, on either track | 0.002 s | 0.005 s | 0.02 s | 0.1 s | 0.5 s |
+| 16 points in 100,000, exact, on either track | 0.002 s | 0.01 s | 0.02 s | 0.1 s | 0.5 s |
+| 50 points on a line of 1,000,000, exact | 0.06 s | 0.3 s | 25 s | | |
+| The same, with one point far from the rest | 0.08 s | 0.7 s | | | |
+| 50 points on a circle of 1,000,000, exact | 1.5 s | 15 s | | | |
+| 400 points on a line of 2 × 10^9, exact | 80 s and 70 MB | | | | |
 
-Sixteen exact points with three missing take about 0.1 s, and up to 4 s on a line as short as 50. A crowded circle is much slower: they take up to 1 s on a circle of 500, 10 s on one of 300, and over a minute on one of 30 to 200. Even with none missing, they can take over 20 s on a circle of 60. A step takes about 10 microseconds for these, up to 0.1 s for 200 points, and a second or two for 1,000.
+A gel of ten points on a line of 10,000 loses the bands that are within the tolerance of another. Within 20, it takes 0.1 s, and up to 1 s. Within 50, it takes about 2 s and a million steps, but those that lose seven or eight bands take longer: one gel in ten takes over 6 s, and the slowest of a hundred took 12 s. Within 75, it often takes half a minute or more.
+
+Sixteen exact points with three missing take about 0.03 s. Tightly bunched points are slower:
+- On a line or a short arc of 30 to 50, they take up to 2 s. **A fourth missing distance can multiply that by 10,000.** Most such inputs then take over 30 s, and one went from 0.002 s to 32 s.
+- They take up to 2 s on a circle of 500, 16 s on one of 300, and over a minute on one of 30 to 200. Even with none missing, they can take over 20 s on a circle of 60.
+
+A step takes 2 to 20 microseconds for 10 or 16 points, up to 0.1 s for 200 points, and a second or two for 1,000.
 
 ## What's proved
 These hold for every input, on a line or a circle, with or without a tolerance, and whichever distances are missing. They say what's true if a call returns. That it does return, and how soon, is only tested.
@@ -151,10 +170,12 @@ Three rules are checked on every call, and it's proved that no result gets past 
 The claims are in gaps.stet and search.stet, and the lemmas behind them are in the proofs/ folders.
 
 ## What's only tested
-- That `shapes` and `skip_variations` skip nothing but variations, so that a finished search has all of the shapes. They're compared with brute force on small inputs, and have to find hidden layouts in larger ones. What they do give is proved to fit, as above.
+- That `shapes` and `skip_variations` skip nothing but variations, so that a finished search has all of the shapes. They're compared with brute force on small inputs, and with `layouts` for up to eight points, and have to find hidden layouts in larger ones. What they do give is proved to fit, as above.
 - That `skip_variations` gives the same layouts as `shapes`, in the same order and steps, and changes nothing without a tolerance.
 - That the calls end and don't panic, as they would if one of those three checks failed.
 - That a step is short, and that larger numbers don't take more steps. The times above are measured by hand, and the tests limit the steps.
+- That a short arc takes the same steps as a line. That it misses no layout is proved, as above.
+- How memory grows. test/memory.stet measures it for 200 exact points, and slow/four_hundred.stet for 400.
 - That a design's search stops early only once its `max_steps` have run out, and how short a design is when it isn't known to be the shortest.
 - That the smaller distance gets the closer pair, when there's a choice.
 - That the unmeasured pairs leave the least total error. It's compared with brute force on small inputs.
