@@ -27,13 +27,6 @@ pub fn unrolled(measured: Measurements) -> Measurements {
     }
   }
 
-  prove every layout: List<Int> {
-    if fits(layout, measured) { is_orientation_of(layout, layout, measured.track) }
-  } by {
-    fitting_points_are_on_track(layout, measured)
-    is_its_own_orientation(layout, measured.track)
-  }
-
   :circle(around) = measured.track else return measured
   largest = measured.distances.max() else return measured
   reach = largest + measured.tolerance

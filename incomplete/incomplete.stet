@@ -62,7 +62,6 @@ pub fn IncompleteSearch.new(
     }
   } by {
     if measured.track is :line {
-      fitting_points_are_on_track(layout, measured)
       no_pair_is_far(
         0,
         layout[layout.size - 1],

@@ -137,11 +137,7 @@ fn joined(spans: [Span]) -> List<Span> {
   }
 
   var runs = List<Span>()
-  for done, span in spans {
-    invariant every position: Int {
-      if covers(spans[..done], position) { covers(runs, position) }
-    }
-
+  for span in spans {
     if edit runs.last() is some(run) and run.high + 1 == span.low {
       run = Span { low: min(run.low, span.low), high: max(run.high, span.high) }
     } else {

@@ -124,7 +124,6 @@ proof fn some_orientation_is_sought(points: List<Int>, measured: Measurements) {
     is_orientation_of(turned, points, track) and is_sought(turned, measured)
   }
 
-  fitting_points_are_on_track(points, measured)
   if measured.missing > 0 or measured.tolerance > 0 and measured.point_count > 1 {
     if measured.missing > 0 {
       some_orientation_is_turned(points, measured)
@@ -139,7 +138,6 @@ proof fn some_orientation_is_sought(points: List<Int>, measured: Measurements) {
     }
   } else {
     exact_fit(points, measured)
-    is_its_own_orientation(points, track)
     if track is :circle(circumference) {
       some_rotation_is_anchored(points, measured.distances, circumference)
     }

@@ -45,9 +45,8 @@ proof fn some_rotation_fits_on_line(
     )
   }
 
+  // So the rotation takes up at most half of the circle.
   prove 2 * rotation[layout.size - 1] <= around
-  prove is_orientation_of(rotation, layout, measured.track)
-  orientation_stays_on_track(rotation, layout, measured.track)
   orientation_fits(rotation, layout, measured)
   half_a_circle_is_a_line(rotation, around)
   prove fits(rotation, flat)
@@ -72,6 +71,7 @@ proof fn no_three_surround_the_center(
   fitting_points_are_on_track(layout, measured)
   track = measured.track
   if measured.missing == 0 {
+    // Each of the three pairs is measured, so they can't add up to the whole circle.
     only_so_many_miss(readings, layout, measured)
     missing_point_has_pair([], layout, 0, second, track)
     missing_point_has_pair([], layout, 0, third, track)
@@ -79,19 +79,14 @@ proof fn no_three_surround_the_center(
     prove every distance in distances_of(layout, track) { distance <= reach }
   } else if 2 * (third - second) < around {
     corners = [0, second, third]
-    prove is_part_of(corners, layout)
-    adding_a_point([], 0, track)
-    adding_a_point([0], second, track)
-    adding_a_point([0, second], third, track)
     prove distances_of(corners, track) == [second, around - third, third - second]
     prove every point in layout {
       corners.has(point) or readings.misses_from(point, corners, track) >= 1
-    } by {
-      apart = distances_from(point, corners, track)
-      prove apart[0] > reach or apart[1] > reach or apart[2] > reach
     }
 
     each_other_point_misses(readings, corners, layout, measured)
+
+    // No arc is over twice the reach, and together they're over four times it.
     no_pair_is_far(0, second, readings, reach, layout, measured)
     no_pair_is_far(0, third, readings, reach, layout, measured)
     no_pair_is_far(second, third, readings, reach, layout, measured)
@@ -110,6 +105,4 @@ proof fn half_a_circle_is_a_line(points: [Int], around: Int) {
 pub proof fn line_orientation_holds_on_track(other: [Int], points: [Int], track: Track) {
   require points.first() == 0, is_orientation_of(other, points, :line)
   claim is_orientation_of(other, points, track)
-
-  if track is :circle(around) { prove rotation_of(points, 0, around) == points }
 }

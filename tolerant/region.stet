@@ -104,12 +104,6 @@ fn Region.lower(edit self, from: Int, to: Int, most: Int) -> Bool {
     first_legs = @most[start * count + from] + most
     if first_legs >= @most[start * count + to] { continue }
     for end in 0..count {
-      invariant every layout: List<Int> {
-        if (old self).has(layout) and layout[to] - layout[from] <= most {
-          @has(layout) and layout[to] - layout[start] <= first_legs
-        }
-      }
-
       bound = first_legs + @most[to * count + end]
       @most[start * count + end] = min(@most[start * count + end], bound)
     }

@@ -120,7 +120,6 @@ pub proof fn each_other_point_misses(
   claim readings.misses_among(placed, measured.track) + layout.size - placed.size
     <= measured.missing
 
-  fitting_points_are_on_track(layout, measured)
   only_so_many_miss(readings, layout, measured)
   unplaced_points_complete_it(readings, placed, layout, measured.track)
   misses_add_up(readings, placed, unplaced_in(layout, placed), 1, measured.track)
@@ -142,18 +141,7 @@ pub proof fn no_pair_is_far(
 
   fitting_points_are_on_track(layout, measured)
   track = measured.track
-  if track.between(a, b) > 2 * reach {
-    ends = [a, b]
-    prove every point in layout {
-      ends.has(point) or readings.misses_from(point, ends, track) >= 1
-    } by {
-      prove any far in distances_from(point, ends, track) { far > reach }
-    }
-
-    each_other_point_misses(readings, ends, layout, measured)
-    missing_point_has_pair([], ends, b, a, track)
-    prove readings.misses_among(ends, track) >= 1
-  }
+  if track.between(a, b) > 2 * reach { each_other_point_misses(readings, [a, b], layout, measured) }
 }
 
 // A layout that fits has a pair for each reading. If none is to spare, each of them explains one.
@@ -166,7 +154,6 @@ pub proof fn readings_need_pairs(selection: Selection, layout: [Int], measured: 
   claim selection.is_served_by(actual)
 
   only_so_many_miss(selection.readings, layout, measured)
-  prove actual.size == measured.distances.size + measured.missing
   ranks_miss_no_more(selection.readings, selection.ranks, actual)
 }
 

@@ -208,8 +208,6 @@ proof fn sorting_keeps_bounds(
 proof fn sorted_count(sorted: [Int], limit: Int, at: Int) {
   require sorted.is_sorted(), 0 <= at < sorted.size
   claim (sorted[at] <= limit) == (sorted.count(each => each <= limit) > at)
-
-  if sorted[at] > limit { prove sorted[at..].count(each => each <= limit) == 0 }
 }
 
 proof fn smaller_ones_count_more(a: [Int], b: [Int], shift: Int, limit: Int) {

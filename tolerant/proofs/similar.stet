@@ -85,11 +85,8 @@ proof fn near_layouts_turn_together(
     } by {
       rotation = rotation_of(near, start, around)
       mirrors_stay_near(rotation_of(points, start, around), rotation, margin)
-      orientation_stays_on_track(rotation, near, track)
       orientation_stays_on_track(mirror_of(rotation), near, track)
     }
-  } else {
-    prove is_near(turned, near, margin) or is_near(turned, mirror_of(near), margin)
   }
 }
 
