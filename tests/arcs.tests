@@ -1,6 +1,6 @@
 // Points that take up only a short arc of a circle.
 
-import gaps { Layout, Search, Track }
+import gaps { Layout, Pair, Search, Track }
 import random
 import ./model
 
@@ -26,6 +26,31 @@ test "points that reach around a circle are still found" {
   expect gaps.rebuild([3, 3, 3, 3], :circle(12), point_count: 4) is :only(layout)
     and layout.points == [0, 3, 6, 9]
   expect gaps.rebuild([3, 3, 3, 3], :circle(1000), point_count: 4) is :no_fit
+}
+
+test "a short arc is reported as a circle's layout is, and not as a line's" {
+  distances = [14, 1, 9, 5, 8, 6]
+  expect gaps.rebuild(distances) is :only(layout) and layout.points == [0, 5, 6, 14]
+  expect gaps.rebuild(distances, :circle(100)) is :only(layout)
+    and layout.points == [0, 1, 6, 92]
+    and layout.pairs[0] == Pair { first: 2, second: 3, distance: 14 }
+    and layout.pairs[4] == Pair { first: 0, second: 3, distance: 8 }
+}
+
+test "a short arc with a distance missing is reported as a circle's layout is" {
+  expect gaps.rebuild([1, 9, 5, 8, 6], :circle(100), point_count: 4) is :several(layouts)
+    and layouts.sorted_by(layout => layout.points[..]) is [first, second]
+    and first.points == [0, 1, 6, 9]
+    and first.unmeasured == [Pair { first: 2, second: 3, distance: 3 }]
+    and second.points == [0, 1, 6, 92]
+    and second.unmeasured == [Pair { first: 2, second: 3, distance: 14 }]
+}
+
+test "a short arc can have the largest numbers" {
+  tenth = 10.pow(17)
+  expect gaps.rebuild([tenth, 2 * tenth], :circle(10 * tenth), point_count: 3) is :several(layouts)
+    and layouts.map(layout => (layout.points, layout.unmeasured[0].distance)).sorted()
+      == [([0, tenth, 2 * tenth], tenth), ([0, tenth, 3 * tenth], 3 * tenth)]
 }
 
 test "an unmeasured pair is still measured the shorter way around" {

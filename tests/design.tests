@@ -51,6 +51,18 @@ test "a number of points that's out of range is refused" {
   expect gaps.design_circle(count) fails :point_count_out_of_range(_)
 }
 
+fn refusal(count: Int, is_circle: Bool) -> Text {
+  _ = (if is_circle { gaps.design_circle(count) } else { gaps.design_line(count) }) catch e {
+    return "{e}"
+  }
+
+  panic("the count is invalid")
+}
+
+test "a refused design says how many points it may have" {
+  expect refusal(0, each(false, true)) == "a design must have from 1 to 10^9 points, not 0"
+}
+
 test "a design of 2,049 points doesn't take far longer than its neighbors" {
   expect gaps.design_line(2049, max_steps: 0).points.size == 2049
 }

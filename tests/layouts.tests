@@ -42,3 +42,20 @@ test "every small layout is rebuilt, along with all that share its distances" {
 
   for distances, family in families { expect found(distances, track) == family.keys().sorted() }
 }
+
+test "an iterator can be copied midway, and driven by steps or by a loop" {
+  var search = gaps.layouts([1, 2, 3, 4, 5, 6, 7, 8, 9, 10, 11, 12, 13, 16, 17])
+  expect search.next() is some(first) and first.points == [0, 1, 4, 10, 12, 17]
+  copied = copy search
+
+  var stepped = List<List<Int>>(), looped = List<List<Int>>()
+  while not search.is_finished() {
+    if search.step() is some(layout) { stepped.push(layout.points) }
+  }
+
+  for layout in copied { looped.push(layout.points) }
+  expect stepped == [[0, 1, 8, 11, 13, 17]] and looped == stepped
+
+  expect search.step() is none and search.is_finished()
+  expect search.next() is none and search.is_finished()
+}

@@ -129,6 +129,16 @@ test "so does a line with four missing" {
   expect found(6, distances, :line, tolerance) == model.fitting(6, distances, :line, tolerance)
 }
 
+test "a noisy line without its four shortest distances has 152 layouts, in two shapes" {
+  distances = [600, 800, 900, 1000, 1300, 1400, 1700, 1800, 1900, 2200, 2300]
+  expect gaps.layouts(distances, :line, 1, 6).count() == 152
+  expect gaps.rebuild(distances, :line, 1, point_count: 6, skip_variations: true)
+      is :several(shapes)
+    and shapes.map(shape => shape.points).sorted()
+      == [[0, 100, 400, 1000, 1800, 2300], [0, 100, 600, 900, 1900, 2300]]
+    and shapes.all(shape => unmeasured(shape) == [100, 300, 400, 500])
+}
+
 test "each layout of a short list is similar to a shape, and no two shapes are" (
   seed: Int,
   is_circle: Bool,

@@ -12,6 +12,13 @@ expect gaps.rebuild(ambiguous) is :several([_, _])
 expect gaps.rebuild([1, 2, 3, 4, 5, 6], :circle(12)) is :several([_, _])
 expect gaps.rebuild([1, 2]) fails :wrong_distance_count(2)
 
+test "where several things are wrong, one refusal comes first" {
+  expect gaps.rebuild([-1, 2], :circle(0), -1) fails :distance_out_of_range(-1)
+  expect gaps.rebuild([1, 2], :circle(0), -1) fails :tolerance_out_of_range(-1)
+  expect gaps.rebuild([1, 2], :circle(0), 0) fails :circumference_out_of_range(0)
+  expect gaps.rebuild([1, 2], :line, 0) fails :wrong_distance_count(2)
+}
+
 test "a limit on layouts doesn't make one look like the only answer" {
   expect gaps.rebuild(ambiguous, max_layouts: 0) is :too_many([])
   expect gaps.rebuild(ambiguous, max_layouts: 1) is :too_many([_])
