@@ -1,8 +1,8 @@
 // Gathers a search's layouts into an answer that says whether there could be others.
 
 import ./core/layout { Layout }
+import ./regions/variations { are_different_shapes }
 import ./search { Search, may_report, misses_nothing }
-import ./tolerant/similar { are_different_shapes }
 
 pub type Answer =
   // No layout fits.

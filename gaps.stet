@@ -9,9 +9,8 @@ import ./core/measurements { Measurements, is_valid_input }
 import ./core/symmetry
 import ./core/track as tracks
 import ./design/design
+import ./regions/variations { Variations, are_different_shapes }
 import ./search as searches
-import ./tolerant/similar { are_different_shapes }
-import ./tolerant/splitting { Variations }
 
 pub type Counts = measurements.Counts
 

@@ -8,15 +8,16 @@ import ./core/distances {
 import ./core/layout { Layout, explaining_layout_fits, fit, is_in_order, is_solution }
 import ./core/measurements { Measurements }
 import ./core/symmetry {
-  canonical, comes_first, is_its_own_orientation, is_orientation_of, orientation_goes_both_ways,
-  orientations_compose,
+  canonical, comes_first, is_orientation_of, orientation_goes_both_ways, orientations_compose,
 }
 import ./core/track { Track }
 import ./exact/circle { CircleSearch, is_anchored, some_rotation_is_anchored }
 import ./exact/line { LineSearch }
 import ./incomplete/incomplete { IncompleteSearch, is_turned, some_orientation_is_turned }
-import ./tolerant/similar { Covered, are_different_shapes, is_variation, turning_keeps_variation }
-import ./tolerant/splitting { TolerantSearch, Variations, is_oriented, some_orientation_is_kept }
+import ./regions/variations {
+  Covered, Variations, are_different_shapes, is_variation, turning_keeps_variation,
+}
+import ./tolerant/splitting { TolerantSearch, is_oriented, some_orientation_is_kept }
 import ./unrolling { line_orientation_holds_on_track, unrolled }
 
 type Method =

@@ -4,13 +4,10 @@
 part proofs/unrolling
 
 import ./core/distances {
-  adding_a_point, distances_from, distances_of, fits, fitting_points_are_on_track, is_part_of,
-  missing_point_has_pair, orientation_fits,
+  distances_of, fits, fitting_points_are_on_track, missing_point_has_pair, orientation_fits,
 }
 import ./core/measurements { Measurements }
-import ./core/symmetry {
-  is_its_own_orientation, is_orientation_of, orientation_stays_on_track, rotation_of,
-}
+import ./core/symmetry { is_orientation_of, rotation_of }
 import ./core/track { Track }
 import ./incomplete/readings {
   Readings, each_other_point_misses, no_pair_is_far, only_so_many_miss,

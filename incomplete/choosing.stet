@@ -1,8 +1,10 @@
 // Chooses where to split a region. No choice loses a layout, but a good one saves a lot of work.
 
 import ../core/track { Track }
-import ../tolerant/region { Region, Span }
-import ../tolerant/windows { Arc, Choice }
+import ../regions/arc { Arc }
+import ../regions/choice { Choice }
+import ../regions/region { Region }
+import ../regions/span { Span }
 import ./matching { Matching }
 import ./readings { Readings, no_ranks }
 

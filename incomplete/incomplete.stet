@@ -8,15 +8,17 @@
 part proofs/incomplete
 
 import ../core/distances {
-  Ordering, distances_of, fits, fitting_points_are_on_track, is_within, missing_pair_has_point,
+  Ordering, circle_goes_the_shorter_way, distances_of, fits, is_within, missing_pair_has_point,
 }
 import ../core/measurements { Measurements }
 import ../core/symmetry { is_orientation_of, orientation_stays_on_track, rotation_of }
 import ../core/track { Track }
-import ../tolerant/region { Region, Span, is_line_up_to }
-import ../tolerant/similar { Covered }
-import ../tolerant/splitting { Variations, is_oriented, pin, some_orientation_is_kept }
-import ../tolerant/windows { Arc, circle_goes_the_shorter_way, forward_arcs, lengths_of }
+import ../regions/arc { Arc, forward_arcs, lengths_of }
+import ../regions/choice { pin }
+import ../regions/region { Region, is_line_up_to }
+import ../regions/span { Span }
+import ../regions/variations { Covered, Variations }
+import ../tolerant/splitting { is_oriented, some_orientation_is_kept }
 import ./choosing { Survey }
 import ./matching { Matching }
 import ./parts { Parts }

@@ -2,8 +2,8 @@
 // rank, and a pair by the span of ranks that it meets. What it says is a hint, which its callers
 // check by counting.
 
-import ../tolerant/ranks { RankSet }
-import ../tolerant/region { Span }
+import ../regions/rank_set { RankSet }
+import ../regions/span { Span }
 
 type Slot {
   // The ranks that this reading's pair meets. If it has no pair, they go on past the last reading.

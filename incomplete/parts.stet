@@ -4,8 +4,10 @@
 // keeping one for each part would take cubic memory. Only the newest parts keep theirs. The others
 // are worked out again, from the choices that led to them.
 
-import ../tolerant/region { Region, Span }
-import ../tolerant/windows { Arc, Choice }
+import ../regions/arc { Arc }
+import ../regions/choice { Choice }
+import ../regions/region { Region }
+import ../regions/span { Span }
 
 const regions_kept = 32
 

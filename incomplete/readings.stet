@@ -5,11 +5,11 @@ part proofs/readings
 
 import ../core/distances {
   Ordering, distances_from, distances_of, fits, fitting_points_are_on_track, is_part_of, is_within,
-  missing_point_has_pair, order_is_ignored,
+  order_is_ignored,
 }
 import ../core/measurements { Measurements }
 import ../core/track { Track, ascends }
-import ../tolerant/region { Span }
+import ../regions/span { Span }
 import ./matching { Matching }
 
 pub type Readings { pub readonly distances: List<Int>, pub readonly tolerance: Int }

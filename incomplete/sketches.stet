@@ -12,7 +12,8 @@ import ../core/distances {
 }
 import ../core/measurements { Measurements }
 import ../core/track { Track, ascends }
-import ../tolerant/region { Region, Span }
+import ../regions/region { Region }
+import ../regions/span { Span }
 import ./readings {
   Readings, adding_a_point_adds_its_misses, are_inside, distances_over, misses_add_up,
   only_so_many_miss, spans_miss_no_more, unplaced_in, unplaced_points_complete_it,

@@ -13,12 +13,12 @@ import ../core/symmetry {
   orientation_stays_on_track, rotation_of, rotation_shifts_gaps,
 }
 import ../core/track { Track }
-import ./region { Region, Span }
-import ./similar { Covered }
-import ./windows { Arc, Choice, Windows, windows_are_not_empty }
-
-// Whether to yield a layout that is similar to an earlier one.
-pub type Variations = keep | skip
+import ../regions/arc { Arc }
+import ../regions/choice { Choice, pin }
+import ../regions/region { Region }
+import ../regions/span { Span }
+import ../regions/variations { Covered, Variations }
+import ./windows { Windows, windows_are_not_empty }
 
 pub type TolerantSearch {
   track: Track,
@@ -184,19 +184,6 @@ fn TolerantSearch.placement(self, region: Region) -> Choice? {
       Choice { arc, lengths: Span { low, high: low + width } }
     }
   }
-}
-
-// Chooses the position in `points` for the first point that can still move.
-pub fn pin(points: [Int], region: Region) -> Choice? {
-  claim if result is none and points.size >= region.point_count { region.is_rigid() }
-
-  for to, position in points {
-    if region.offset(0, to).width() > 0 {
-      return Choice { arc: Arc { from: 0, to }, lengths: Span { low: position, high: position } }
-    }
-  }
-
-  none
 }
 
 // Queues the parts of a region, so that the chosen one is searched first.

@@ -3,47 +3,16 @@
 
 part proofs/windows
 
-import ../core/distances { Ordering, adding_a_point, distances_from, distances_of, fits, is_within }
-import ../core/distances { fitting_points_are_on_track, missing_point_has_pair }
+import ../core/distances {
+  Ordering, circle_goes_the_shorter_way, distances_of, fits, is_within, missing_point_has_pair,
+}
 import ../core/measurements { Measurements }
-import ../core/track { Track, ascends }
+import ../core/track { Track }
+import ../regions/arc { Arc, forward_arcs, lengths_of }
+import ../regions/choice { Choice }
+import ../regions/region { Region }
+import ../regions/span { Span }
 import ./ranks { is_assignment, narrow_ranks }
-import ./region { Region, Span }
-
-// The way forward from one point to another. Its length is their offset plus `wrap`, which is the
-// circumference if it passes 0 on a circle.
-pub data Arc { from: Int, to: Int, wrap: Int = 0 }
-
-pub fn Arc.lengths(self, region: Region) -> Span {
-  claim every layout: List<Int> {
-    if region.has(layout) { result.has(@length_in(layout)) }
-  }
-
-  region.offset(@from, @to).shifted(@wrap)
-}
-
-pub fn Arc.limit(self, edit region: Region, lengths: Span) -> ignorable Bool {
-  claim region.point_count == old region.point_count
-  claim every layout: List<Int> {
-    if (old region).has(layout) and lengths.has(@length_in(layout)) { region.has(layout) }
-  }
-
-  region.limit(@from, @to, lengths.shifted(-@wrap))
-}
-
-pub fn Arc.narrow(self, edit region: Region, lengths: Span) -> Bool {
-  claim region.point_count == old region.point_count
-  claim every layout: List<Int> {
-    if (old region).has(layout) and lengths.has(@length_in(layout)) {
-      result and region.has(layout)
-    }
-  }
-
-  region.narrow(@from, @to, lengths.shifted(-@wrap))
-}
-
-// A part of a region, in which one arc has one of these lengths.
-pub data Choice { arc: Arc, lengths: Span }
 
 // The spans ascend at both ends, and there are as many as there are arcs.
 pub type Windows { pub readonly arcs: List<Arc>, pub readonly spans: List<Span> }
@@ -92,34 +61,6 @@ pub fn Windows.new(measured: Measurements) -> Windows {
   }
 
   windows
-}
-
-pub fn forward_arcs(point_count: Int) -> List<Arc> {
-  claim every arc in result { arc.wrap == 0 }
-  claim every layout: List<Int> {
-    if layout.size == point_count and ascends(layout) {
-      lengths_of(result, layout) == distances_of(layout, :line)
-    }
-  }
-
-  var arcs = List<Arc>()
-  for to in 0..point_count {
-    invariant every layout: List<Int> {
-      if layout.size == point_count and ascends(layout) {
-        lengths_of(arcs, layout) == distances_of(layout[..to], :line)
-      }
-    }
-
-    spec earlier = arcs
-    for from in 0..to {
-      invariant arcs.size == earlier.size + from and earlier.is_prefix_of(arcs)
-      invariant every i in 0..from { arcs[earlier.size + i] == Arc { from: i, to } }
-
-      arcs.push(Arc { from, to })
-    }
-  }
-
-  arcs
 }
 
 pub type Narrowing =
@@ -204,9 +145,3 @@ pub fn Windows.repair(self, points: [Int], region: Region) -> Choice? {
 pub spec fn Windows.admit(self, layout: [Int]) -> Bool {
   have_windows(lengths_of(@arcs, layout), @spans)
 }
-
-pub spec fn Arc.length_in(self, layout: [Int]) -> Int {
-  (layout.get(@to) else 0) - (layout.get(@from) else 0) + @wrap
-}
-
-pub spec fn Choice.has(self, layout: [Int]) -> Bool { @lengths.has(@arc.length_in(layout)) }

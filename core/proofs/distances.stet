@@ -204,3 +204,17 @@ pub proof fn exact_fit(points: [Int], measured: Measurements) {
     if is_within(actual.distances, measured) { actual.distances == measured.distances }
   }
 }
+
+pub proof fn circle_goes_the_shorter_way(points: [Int], circumference: Int) {
+  spec direct = distances_of(points, :line)
+  spec around = distances_of(points, :circle(circumference))
+
+  require Int.min_value() <= circumference <= Int.max_value()
+  decreases points.size
+
+  claim around == direct.map(length => min(length, circumference - length))
+
+  if points.size > 0 {
+    circle_goes_the_shorter_way(points[..points.size - 1], circumference)
+  }
+}

@@ -2,10 +2,6 @@
 
 part of windows
 
-pub spec fn lengths_of(arcs: [Arc], layout: [Int]) -> [Int] {
-  arcs.map(arc => arc.length_in(layout))
-}
-
 spec fn have_windows(lengths: [Int], spans: [Span]) -> Bool {
   any ranks: List<Int> { is_placing(ranks, lengths, spans) }
 }
@@ -123,20 +119,6 @@ proof fn line_ends_in_last_window(layout: [Int], spans: [Span]) {
 
 spec fn both_ways(lengths: [Int], circumference: Int) -> [Int] {
   lengths + lengths.map(length => circumference - length)
-}
-
-pub proof fn circle_goes_the_shorter_way(points: [Int], circumference: Int) {
-  spec direct = distances_of(points, :line)
-  spec around = distances_of(points, :circle(circumference))
-
-  require Int.min_value() <= circumference <= Int.max_value()
-  decreases points.size
-
-  claim around == direct.map(length => min(length, circumference - length))
-
-  if points.size > 0 {
-    circle_goes_the_shorter_way(points[..points.size - 1], circumference)
-  }
 }
 
 // A pair's shorter arc keeps its distance's rank, and its longer one has that rank from the end.

@@ -1,14 +1,19 @@
 // Keeps track of the layouts that are just small variations on one that was already yielded.
 
-part proofs/similar
+part proofs/variations
 
 import ../core/symmetry {
   is_orientation_of, is_turn_of, mirror_of, orientation_stays_on_track, orientations,
   orientations_compose, rotation_of,
 }
 import ../core/track { Track }
-import ./region { Region, Span }
-import ./windows { Arc, Choice }
+import ./arc { Arc }
+import ./choice { Choice }
+import ./region { Region }
+import ./span { Span }
+
+// Whether to yield a layout that is similar to an earlier one.
+pub type Variations = keep | skip
 
 // Two layouts are similar if, in some orientation, no offset between two points differs by more
 // than `margin`.

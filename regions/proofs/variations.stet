@@ -1,6 +1,6 @@
 // What a variation is, and why it's still one when it's mirrored or rotated.
 
-part of similar
+part of variations
 
 // Whether no layout is a variation on an earlier one.
 pub spec fn are_different_shapes(layouts: [List<Int>], track: Track, tolerance: Int) -> Bool {

@@ -2,17 +2,7 @@
 // The points are numbered from 0 in ascending order.
 
 import ../core/track { Track }
-
-// Both ends are included.
-pub data Span { low: Int, high: Int }
-
-pub fn Span.width(self) -> Int { @high - @low }
-
-pub spec fn Span.has(self, value: Int) -> Bool { @low <= value <= @high }
-
-pub fn Span.overlaps(self, other: Span) -> Bool { @low <= other.high and other.low <= @high }
-
-pub fn Span.shifted(self, amount: Int) -> Span { Span { low: @low + amount, high: @high + amount } }
+import ./span { Span }
 
 // `most[from * point_count + to]` is the most that point `to` can be ahead of point `from`.
 pub type Region { pub readonly point_count: Int, most: List<Int> }
