@@ -14,10 +14,11 @@ import ./core/track { Track }
 import ./exact/circle { CircleSearch, is_anchored, some_rotation_is_anchored }
 import ./exact/line { LineSearch }
 import ./incomplete/incomplete { IncompleteSearch, is_turned, some_orientation_is_turned }
+import ./regions/orienting { is_oriented, some_orientation_is_kept }
 import ./regions/variations {
   Covered, Variations, are_different_shapes, is_variation, turning_keeps_variation,
 }
-import ./tolerant/splitting { TolerantSearch, is_oriented, some_orientation_is_kept }
+import ./tolerant/splitting { TolerantSearch }
 import ./unrolling { line_orientation_holds_on_track, unrolled }
 
 type Method =

@@ -15,10 +15,10 @@ import ../core/symmetry { is_orientation_of, orientation_stays_on_track, rotatio
 import ../core/track { Track }
 import ../regions/arc { Arc, forward_arcs, lengths_of }
 import ../regions/choice { pin }
+import ../regions/orienting { is_oriented, narrow_line_orientation, some_orientation_is_kept }
 import ../regions/region { Region, is_line_up_to }
 import ../regions/span { Span }
 import ../regions/variations { Covered, Variations }
-import ../tolerant/splitting { is_oriented, some_orientation_is_kept }
 import ./choosing { Survey }
 import ./matching { Matching }
 import ./parts { Parts }
@@ -125,9 +125,10 @@ pub fn IncompleteSearch.step(edit self) -> List<Int>? {
 
   var region = try @next_region()
 
-  // A sketch has already chosen where a circle starts.
+  // A step doesn't tighten its region, so orienting has to keep it tight. A circle isn't oriented
+  // here, since its sketch has already chosen where it starts.
   track = @measured.track
-  if track is :line and not orient(edit region) { return none }
+  if track is :line and not narrow_line_orientation(edit region) { return none }
 
   pairs = pairs_in(region, @arcs, track)
   @ranks = ranks_of(pairs, @readings, guesses: @ranks)
@@ -161,17 +162,6 @@ pub fn IncompleteSearch.step(edit self) -> List<Int>? {
 
   if rest is some(choice) { @parts.split(region, choice) }
   center
-}
-
-// Leaves out most of a line's mirror images, by keeping its first gap no longer than its last.
-fn orient(edit region: Region) -> Bool {
-  claim every layout: List<Int> {
-    if is_oriented(layout, :line) and (old region).has(layout) { result and region.has(layout) }
-  }
-
-  last = region.point_count - 1
-  lengths = Span { low: region.offset(0, 1).low, high: region.offset(last - 1, last).high }
-  region.narrow(0, 1, lengths) and region.narrow(last - 1, last, lengths)
 }
 
 fn ranks_of(pairs: [Span], readings: Readings, guesses: [Span]) -> List<Span> {

@@ -8,13 +8,9 @@ part proofs/splitting
 
 import ../core/distances { fits }
 import ../core/measurements { Measurements }
-import ../core/symmetry {
-  gap_after, index_after, is_orientation_of, mirror_of, mirror_reverses_gaps,
-  orientation_stays_on_track, rotation_of, rotation_shifts_gaps,
-}
 import ../core/track { Track }
-import ../regions/arc { Arc }
 import ../regions/choice { Choice, pin }
+import ../regions/orienting { is_oriented, limit_orientation }
 import ../regions/region { Region }
 import ../regions/span { Span }
 import ../regions/variations { Covered, Variations }
@@ -100,8 +96,8 @@ pub fn TolerantSearch.step(edit self) -> List<Int>? {
 
   var region = try @regions.pop()
 
-  // A change by `orient` alone doesn't earn another round, since each might gain only 1.
-  orient(edit region, @track)
+  // A change by orienting alone doesn't earn another round, since each might gain only 1.
+  limit_orientation(edit region, @track)
   match @windows.narrow(edit region) {
     :empty => return none
     :shrunk => {
@@ -129,40 +125,9 @@ pub fn TolerantSearch.step(edit self) -> List<Int>? {
   }
 
   // The center is returned now, though it may come up again. If it waited until it was pinned,
-  // `orient` could drop it, and then a vast region's layouts one by one, with nothing to show.
+  // orienting could drop it, and then a vast region's layouts one by one, with nothing to show.
   if pin(center, region) is some(choice) { split(edit @regions, region, choice) }
   center
-}
-
-// Leaves out most mirror images and rotations, and keeps at least one orientation of each layout.
-pub fn orient(edit region: Region, track: Track) {
-  claim every layout: List<Int> {
-    if is_oriented(layout, track) and (old region).has(layout) { region.has(layout) }
-  }
-
-  last = region.point_count - 1
-  var gaps = List.filled_by(last, from => Arc { from, to: from + 1 })
-  :circle(circumference) = track else {
-    keep_in_order(gaps[0], gaps[last - 1], edit region)
-    return
-  }
-
-  // A circle can start with its smallest gap, and go on toward the smaller of that gap's neighbors.
-  gaps.push(Arc { from: last, to: 0, wrap: circumference })
-  keep_in_order(gaps[1], gaps[last], edit region)
-  for gap in gaps[1..] { keep_in_order(gaps[0], gap, edit region) }
-}
-
-fn keep_in_order(shorter: Arc, longer: Arc, edit region: Region) {
-  claim every layout: List<Int> {
-    if shorter.length_in(layout) <= longer.length_in(layout) and (old region).has(layout) {
-      region.has(layout)
-    }
-  }
-
-  lengths = Span { low: shorter.lengths(region).low, high: longer.lengths(region).high }
-  shorter.limit(edit region, lengths)
-  longer.limit(edit region, lengths)
 }
 
 // Chooses a place, as wide as one window, for a point that has more room than that.
@@ -215,13 +180,4 @@ fn split(edit regions: List<Region>, region: Region, choice: Choice) {
 // Whether the layout is a solution that the search is still to come to.
 pub spec fn TolerantSearch.has_left(self, layout: [Int]) -> Bool {
   @is_seeking(layout) and any region in @regions { region.has(layout) }
-}
-
-// Whether the layout is turned in a way that `orient` keeps.
-pub spec fn is_oriented(layout: [Int], track: Track) -> Bool {
-  last = layout.size - 1
-  if last < 1 { return false }
-  :circle(around) = track else return layout[1] - layout[0] <= layout[last] - layout[last - 1]
-  gap_after(1, layout, around) <= gap_after(last, layout, around)
-    and every i in 0..layout.size { gap_after(0, layout, around) <= gap_after(i, layout, around) }
 }
