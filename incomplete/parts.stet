@@ -7,7 +7,6 @@
 import ../regions/arc { Arc }
 import ../regions/choice { Choice }
 import ../regions/region { Region }
-import ../regions/span { Span }
 
 const regions_kept = 32
 
@@ -74,11 +73,9 @@ pub fn Parts.split(edit self, take region: Region, choice: Choice) {
     if (old self).has(layout) or (old self).is_at(layout) and region.has(layout) { @has(layout) }
   }
 
-  all = choice.arc.lengths(region)
-  longer = Span { ..all, low: choice.lengths.high + 1 }
-  shorter = Span { ..all, high: choice.lengths.low - 1 }
-  if longer.width() >= 0 { @push(region, Choice { ..choice, lengths: longer }) }
-  if shorter.width() >= 0 { @push(region, Choice { ..choice, lengths: shorter }) }
+  [longer, shorter] = choice.others(region)
+  if longer.lengths.width() >= 0 { @push(region, longer) }
+  if shorter.lengths.width() >= 0 { @push(region, shorter) }
   @push(region, choice)
 }
 

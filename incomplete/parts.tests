@@ -1,3 +1,5 @@
+import ../regions/span { Span }
+
 test "a part is the same whether or not it kept its region" {
   count = 3 * regions_kept
   var parts = Parts.of(Region.up_to(1000, count) else panic("the points fit"))

@@ -152,6 +152,10 @@ fn TolerantSearch.placement(self, region: Region) -> Choice? {
 }
 
 // Queues the parts of a region, so that the chosen one is searched first.
+//
+// Unlike the incomplete search's `Parts`, this keeps every part's region, and leaves it for its own
+// step to tighten. A region here owes most of its bounds to the windows and not to the choices, so
+// it would take many rounds to work one out again.
 fn split(edit regions: List<Region>, region: Region, choice: Choice) {
   claim every layout: List<Int> {
     if region.has(layout) or any part in old regions { part.has(layout) } {
@@ -159,20 +163,18 @@ fn split(edit regions: List<Region>, region: Region, choice: Choice) {
     }
   }
 
-  all = choice.arc.lengths(region)
-  longer = Span { ..all, low: choice.lengths.high + 1 }
-  shorter = Span { ..all, high: choice.lengths.low - 1 }
-  parts = [longer, shorter, choice.lengths]
-  for done, lengths in parts {
+  [longer, shorter] = choice.others(region)
+  choices = [longer, shorter, choice]
+  for done, each in choices {
     invariant every layout: List<Int> {
-      if region.has(layout) and parts[..done].any(part => part.has(choice.arc.length_in(layout))) {
+      if region.has(layout) and choices[..done].any(earlier => earlier.has(layout)) {
         any part in regions { part.has(layout) }
       }
     }
 
-    if lengths.width() < 0 { continue }
+    if each.lengths.width() < 0 { continue }
     var part = region
-    choice.arc.limit(edit part, lengths)
+    each.arc.limit(edit part, each.lengths)
     regions.push(part)
   }
 }
