@@ -14,11 +14,11 @@ import ../core/measurements { Measurements }
 import ../core/symmetry { is_orientation_of, orientation_stays_on_track, rotation_of }
 import ../core/track { Track }
 import ../regions/arc { Arc, forward_arcs, lengths_of }
-import ../regions/choice { pin }
 import ../regions/orienting { is_oriented, narrow_line_orientation, some_orientation_is_kept }
 import ../regions/region { Region, is_line_up_to }
 import ../regions/span { Span }
 import ../regions/variations { Covered, Variations }
+import ../regions/verdict { judge_center }
 import ./choosing { Survey }
 import ./matching { Matching }
 import ./parts { Parts }
@@ -136,32 +136,16 @@ pub fn IncompleteSearch.step(edit self) -> List<Int>? {
   spare_pairs = scarce.spare_pairs()
   if spare_pairs < 0 { return none }
 
-  center = region.center()
-  if @covered.similar_to(center, region) is some(layout) {
-    if @covered.close_in_on(layout, region) is some(choice) { @parts.split(region, choice) }
-    return none
-  }
-
   survey = Survey { readings: @readings, track, region, arcs: @arcs, pairs, ranks: @ranks }
-  if (survey.link() else survey.repair(center)) is some(choice) {
-    if track is :line and spare_pairs == 0 and not claim_pairs(scarce, @arcs, edit region) {
-      return none
-    }
+  verdict = judge_center(region, @variations, edit @covered, center => {
+    survey.link() else survey.repair(center)
+  })
 
-    @parts.split(region, choice)
-    return none
-  }
-
-  // The center fits. The region may hold other shapes or layouts too.
-  if @variations is :skip { @covered.add(center) }
-  rest = if @variations is :skip {
-    @covered.close_in_on(center, region)
-  } else {
-    pin(center, region)
-  }
-
-  if rest is some(choice) { @parts.split(region, choice) }
-  center
+  // A pair's distance on a circle allows two runs of lengths, and a region can hold only one.
+  can_narrow = verdict is :needs_repair(_) and track is :line and spare_pairs == 0
+  if can_narrow and not claim_pairs(scarce, @arcs, edit region) { return none }
+  if verdict.choice() is some(choice) { @parts.split(region, choice) }
+  verdict.points()
 }
 
 fn ranks_of(pairs: [Span], readings: Readings, guesses: [Span]) -> List<Span> {

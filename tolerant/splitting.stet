@@ -9,11 +9,13 @@ part proofs/splitting
 import ../core/distances { fits }
 import ../core/measurements { Measurements }
 import ../core/track { Track }
-import ../regions/choice { Choice, pin }
+import ../regions/arc { Arc }
+import ../regions/choice { Choice }
 import ../regions/orienting { is_oriented, limit_orientation }
 import ../regions/region { Region }
 import ../regions/span { Span }
 import ../regions/variations { Covered, Variations }
+import ../regions/verdict { judge_center }
 import ./windows { Windows, windows_are_not_empty }
 
 pub type TolerantSearch {
@@ -107,34 +109,21 @@ pub fn TolerantSearch.step(edit self) -> List<Int>? {
     :settled => {}
   }
 
-  center = region.center()
-  if @covered.similar_to(center, region) is some(layout) {
-    if @covered.close_in_on(layout, region) is some(choice) { split(edit @regions, region, choice) }
-    return none
-  }
+  // A center is only tried once every point is placed. The whole region is then similar to it, so
+  // unlike in the incomplete search, a shape leaves nothing of its region to search.
+  verdict = judge_center(region, @variations, edit @covered, center => {
+    placement(region, @windows.arcs, @track, @tolerance) else @windows.repair(center, region)
+  })
 
-  if (@placement(region) else @windows.repair(center, region)) is some(choice) {
-    split(edit @regions, region, choice)
-    return none
-  }
-
-  // The center fits. Every point is placed, so the rest of the region is similar to it.
-  if @variations is :skip {
-    @covered.add(center)
-    return center
-  }
-
-  // The center is returned now, though it may come up again. If it waited until it was pinned,
-  // orienting could drop it, and then a vast region's layouts one by one, with nothing to show.
-  if pin(center, region) is some(choice) { split(edit @regions, region, choice) }
-  center
+  if verdict.choice() is some(choice) { split(edit @regions, region, choice) }
+  verdict.points()
 }
 
 // Chooses a place, as wide as one window, for a point that has more room than that.
-fn TolerantSearch.placement(self, region: Region) -> Choice? {
-  width = 2 * @tolerance
-  loose = @windows.arcs.filter(arc => arc.lengths(region).width() > width)
-  match @track {
+fn placement(region: Region, arcs: [Arc], track: Track, tolerance: Int) -> Choice? {
+  width = 2 * tolerance
+  loose = arcs.filter(arc => arc.lengths(region).width() > width)
+  match track {
     // The largest unexplained distance goes at one end. The rest of the region has it at the other.
     :line => {
       arc = try loose.max_by(each => each.lengths(region).high)
