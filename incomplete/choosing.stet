@@ -42,7 +42,7 @@ pub fn Survey.link(self) -> Choice? {
   var groups = List.filled_by(@region.point_count, point => point)
   var can_miss = @missing()
   for i, arc in @arcs {
-    can_miss -= Int(@ranks[i].width() < 0)
+    can_miss -= Int(@ranks[i].is_empty())
     if @is_placed(i) { groups[arc.to] = groups[arc.from] }
   }
 
@@ -58,7 +58,8 @@ pub fn Survey.link(self) -> Choice? {
   for i, arc in @arcs {
     ends = (groups[arc.from], groups[arc.to])
     if ends != (largest, second) and ends != (second, largest) or @is_placed(i) { continue }
-    if 0 <= @ranks[i].width() < fewest { (best, fewest) = (some(i), @ranks[i].width()) }
+    ranks = @ranks[i]
+    if not ranks.is_empty() and ranks.width() < fewest { (best, fewest) = (some(i), ranks.width()) }
   }
 
   pair = try best
@@ -81,7 +82,7 @@ pub fn Survey.repair(self, center: [Int]) -> Choice? {
 
 // `counted` has the ranks that each pair is taken to meet. Returns none if those are enough.
 fn Survey.fill_largest(self, counted: [Span]) -> Choice? {
-  matching = Matching.new(counted.filter(ranks => ranks.width() >= 0), @readings.distances.size)
+  matching = Matching.new(counted.filter(ranks => not ranks.is_empty()), @readings.distances.size)
   if matching.is_complete() { return none }
   is_left = matching.left_over()
   for rank in reverse 0..is_left.size {

@@ -192,7 +192,7 @@ fn claim_pairs(tight: Selection, arcs: [Arc], edit region: Region) -> Bool {
   // Narrowing every pair could take a very long step. The rest get their turn in a later one.
   var allowed = 4 * region.point_count
   for i, ranks in reverse tight.ranks {
-    if ranks.low > ranks.high { continue }
+    if ranks.is_empty() { continue }
     window = tight.readings.window(ranks)
     lengths = arcs[i].lengths(region)
     if window.low <= lengths.low and lengths.high <= window.high { continue }

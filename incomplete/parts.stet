@@ -74,8 +74,8 @@ pub fn Parts.split(edit self, take region: Region, choice: Choice) {
   }
 
   [longer, shorter] = choice.others(region)
-  if longer.lengths.width() >= 0 { @push(region, longer) }
-  if shorter.lengths.width() >= 0 { @push(region, shorter) }
+  if not longer.lengths.is_empty() { @push(region, longer) }
+  if not shorter.lengths.is_empty() { @push(region, shorter) }
   @push(region, choice)
 }
 

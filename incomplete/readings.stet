@@ -131,7 +131,7 @@ pub fn Readings.select(self, is_chosen: [Bool], ranks: [Span]) -> Selection {
 
 // Returns how many more pairs meet the readings than they need.
 pub fn Selection.spare_pairs(self) -> Int {
-  @ranks.count(each => each.low <= each.high) - @readings.distances.size
+  @ranks.count(each => not each.is_empty()) - @readings.distances.size
 }
 
 // Returns the distances of two points, one of which is ahead of the other by one of these lengths.
@@ -174,14 +174,14 @@ pub spec fn Readings.are_ranked(self, ranks: [Span], actual: [Int]) -> Bool {
 
 // Whether enough of the pairs meet the readings, and if none is to spare, each explains one.
 pub spec fn Selection.is_served_by(self, actual: [Int]) -> Bool {
-  meeting = @ranks.count(each => each.low <= each.high)
+  meeting = @ranks.count(each => not each.is_empty())
   meeting > @readings.distances.size
     or meeting == @readings.distances.size and @takes_every_pair(actual)
 }
 
 pub spec fn Selection.takes_every_pair(self, actual: [Int]) -> Bool {
   @readings.are_ranked(@ranks, actual)
-    and every i, each in @ranks { each.low > each.high or @readings.is_near(actual[i]) }
+    and every i, each in @ranks { each.is_empty() or @readings.is_near(actual[i]) }
 }
 
 pub spec fn Readings.reach(self, pair: Span) -> Bool {

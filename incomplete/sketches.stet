@@ -56,25 +56,25 @@ pub fn Sketches.new(measured: Measurements, whole: Region) -> Sketches {
   }
 
   after = Span { low: far.high + 1, high: length }
-  open = [before, after].filter(span => span.width() >= 0)
+  open = [before, after].filter(span => not span.is_empty())
   sketch = Sketch { places: [Span { low: 0, high: 0 }], open, cut_by: 0 }
   first = Branch { sketch, candidates: [far] }
   prove every layout: List<Int> {
     if fits(layout, measured) and whole.has(layout) and is_anchored(layout, measured) {
-      far.low <= far.high and first.has(layout)
+      not far.is_empty() and first.has(layout)
     }
   } by {
     fitting_points_are_on_track(layout, measured)
     prove every from in layout {
       if starts_reading(from, largest, layout, measured) {
-        far.low <= far.high and first.has(layout)
+        not far.is_empty() and first.has(layout)
       }
     } by {
       prove first.leads_to(layout, [from])
     }
   }
 
-  branches: List<Branch> = if far.width() >= 0 { [first] } else { [] }
+  branches: List<Branch> = if not far.is_empty() { [first] } else { [] }
   Sketches { measured, readings: Readings.new(measured), whole, branches }
 }
 

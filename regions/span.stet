@@ -1,9 +1,15 @@
 // A run of whole numbers, such as the positions, lengths or ranks that something can have.
 
-// Both ends are included.
+// Both ends are included, so a span of one number has a width of 0.
 pub data Span { low: Int, high: Int }
 
 pub fn Span.width(self) -> Int { @high - @low }
+
+pub fn Span.is_empty(self) -> Bool {
+  claim result == not @has(@low)
+
+  @low > @high
+}
 
 pub spec fn Span.has(self, value: Int) -> Bool { @low <= value <= @high }
 

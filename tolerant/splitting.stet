@@ -61,14 +61,14 @@ fn first_region(measured: Measurements, windows: Windows) -> Region? {
 
   prove every layout: List<Int> {
     if windows.admit(layout) {
-      every span in windows.spans { span.low <= span.high }
+      every span in windows.spans { not span.is_empty() }
     }
   } by {
     windows_are_not_empty(windows, layout)
   }
 
   // A window is empty if its distance is too long for the circle.
-  if windows.spans.any(window => window.width() < 0) { return none }
+  if windows.spans.any(window => window.is_empty()) { return none }
   length = match measured.track {
     :line => windows.spans[windows.spans.size - 1].high
     :circle(circumference) => circumference - 1
@@ -161,7 +161,7 @@ fn split(edit regions: List<Region>, region: Region, choice: Choice) {
       }
     }
 
-    if each.lengths.width() < 0 { continue }
+    if each.lengths.is_empty() { continue }
     var part = region
     each.arc.limit(edit part, each.lengths)
     regions.push(part)

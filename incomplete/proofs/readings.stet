@@ -158,14 +158,14 @@ pub proof fn readings_need_pairs(selection: Selection, layout: [Int], measured: 
 }
 
 proof fn ranks_miss_no_more(readings: Readings, ranks: [Span], actual: [Int]) {
-  spec meeting = ranks.count(each => each.low <= each.high)
+  spec meeting = ranks.count(each => not each.is_empty())
 
   require readings.are_ranked(ranks, actual)
   decreases ranks.size
 
   claim meeting + readings.misses_in(actual) >= actual.size
   claim if meeting + readings.misses_in(actual) == actual.size {
-    every i, each in ranks { each.low > each.high or readings.is_near(actual[i]) }
+    every i, each in ranks { each.is_empty() or readings.is_near(actual[i]) }
   }
 
   if ranks.size > 0 {

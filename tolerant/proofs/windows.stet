@@ -85,7 +85,7 @@ proof fn distances_have_windows(
 
 pub proof fn windows_are_not_empty(windows: Windows, layout: [Int]) {
   require windows.admit(layout)
-  claim every span in windows.spans { span.low <= span.high }
+  claim every span in windows.spans { not span.is_empty() }
 
   every_window_is_used(lengths_of(windows.arcs, layout), windows.spans)
 }
