@@ -21,11 +21,17 @@ pub data Survey {
 
 fn Survey.missing(self) -> Int { @pairs.size - @readings.distances.size }
 
-// A pair that has a lot of room meets a reading only by chance. But the more distances are missing,
-// the less it rules out to pin a pair down, so the more room it's allowed. Trials set the numbers.
+// The room that a placed pair may have, counted in tolerances. It starts at the width of one
+// reading's window. The more distances are missing, the less it rules out to pin a pair down, so
+// each adds to it, up to the room that did best on gels. Trials set the last two numbers.
+const least_room = 2
+const room_per_missing = 2
+const most_room = 16
+
+// A pair that has a lot of room meets a reading only by chance.
 fn Survey.is_placed(self, pair: Int) -> Bool {
-  tolerances = min(2 + 2 * @missing(), 16)
-  @pairs[pair].width() <= tolerances * i128(@readings.tolerance)
+  room = min(least_room + room_per_missing * @missing(), most_room)
+  @pairs[pair].width() <= room * i128(@readings.tolerance)
 }
 
 // How many more pairs two groups need between them than could be unmeasured, to be worth linking.
@@ -106,13 +112,19 @@ fn Survey.longest_spare_pair(self, rank: Int, counted: [Span], is_left: [Bool]) 
   longest
 }
 
+// With up to this many distances missing, a split goes straight to one reading's window, which is
+// two or three times as quick on a crowded line. This was tuned apart from the threshold for
+// sketches in incomplete.stet, and applies with or without them, so the two needn't be equal.
+const most_missing_for_fine_splits = 3
+
 fn Survey.move_to(self, rank: Int, pair: Int) -> Choice {
   possible = @arcs[pair].lengths(@region)
   var lengths = lengths_for(@readings.window(Span { low: rank, high: rank }), possible, @track)
 
   // With many missing, most regions hold nothing, and ruling out the shorter lengths often shows
   // it.
-  if @missing() > 3 and possible.low < lengths.low { lengths.high = possible.high }
+  is_coarse = @missing() > most_missing_for_fine_splits
+  if is_coarse and possible.low < lengths.low { lengths.high = possible.high }
   Choice { arc: @arcs[pair], lengths }
 }
 

@@ -97,11 +97,15 @@ pub fn IncompleteSearch.new(
   }
 }
 
+// With up to this many distances missing, a line is never sketched.
+const most_missing_without_sketches = 3
+
 // A line's largest readings belong near its ends, so splitting finds their pairs quickly, however
 // crowded it is. That's lost on a circle, and fades with each distance that's missing, though it's
 // still the quicker way if the readings run together.
 fn needs_sketches(measured: Measurements, readings: Readings) -> Bool {
-  measured.track is :circle(_) or measured.missing > 3 and not readings.run_together()
+  measured.track is :circle(_)
+    or measured.missing > most_missing_without_sketches and not readings.run_together()
 }
 
 pub fn IncompleteSearch.is_finished(self) -> Bool {
@@ -180,6 +184,10 @@ fn scarce_readings(readings: Readings, ranks: [Span], measured: Measurements) ->
   scarce
 }
 
+// Narrowing a pair takes time for each other pair, so narrowing them all could take a very long
+// step. A step narrows this many for each point, and the rest get their turn in a later one.
+const narrowings_per_point = 4
+
 // These readings need every pair that meets them, so none of those can be unmeasured, or explain
 // another reading. Narrows a line's region to suit, and returns false if that leaves nothing.
 fn claim_pairs(tight: Selection, arcs: [Arc], edit region: Region) -> Bool {
@@ -189,8 +197,7 @@ fn claim_pairs(tight: Selection, arcs: [Arc], edit region: Region) -> Bool {
     }
   }
 
-  // Narrowing every pair could take a very long step. The rest get their turn in a later one.
-  var allowed = 4 * region.point_count
+  var allowed = narrowings_per_point * region.point_count
   for i, ranks in reverse tight.ranks {
     if ranks.is_empty() { continue }
     window = tight.readings.window(ranks)

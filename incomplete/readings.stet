@@ -30,16 +30,23 @@ pub fn Readings.meet(self, pair: Span) -> Bool {
   @distances.get(rank) is some(distance) and distance - @tolerance <= pair.high
 }
 
+// Readings are crowded if more than this share of the gaps between them are at most so many
+// tolerances wide.
+data Crowding { tolerances: Int, numerator: Int, denominator: Int }
+
+// A search takes about as long with sketches as without at these shares. A gel merges its closest
+// readings, so only the second may show that it's crowded.
+const close_crowding = Crowding { tolerances: 4, numerator: 1, denominator: 3 }
+const wide_crowding = Crowding { tolerances: 8, numerator: 5, denominator: 9 }
+
 // Whether noise blurs many of the readings into their neighbors. A sketch places a point only to
 // within the tolerance, so it can't tell such readings apart.
 pub fn Readings.run_together(self) -> Bool {
   gaps = List.filled_by(@distances.size - 1, rank => @distances[rank + 1] - @distances[rank])
-  close = gaps.count(gap => gap <= 4 * @tolerance)
-  near = gaps.count(gap => gap <= 8 * @tolerance)
-
-  // Both ways of searching take about as long at these shares. A gel merges its closest readings,
-  // so only the second may show that it's crowded.
-  @tolerance > 0 and (3 * close > gaps.size or 9 * near > 5 * gaps.size)
+  @tolerance > 0 and [close_crowding, wide_crowding].any(crowding => {
+    small = gaps.count(gap => gap <= crowding.tolerances * @tolerance)
+    small * crowding.denominator > crowding.numerator * gaps.size
+  })
 }
 
 // Returns how many of the pairs could explain none of the readings.
