@@ -103,7 +103,7 @@ fn Survey.fill_largest(self, counted: [Span]) -> Choice? {
 fn Survey.longest_spare_pair(self, rank: Int, counted: [Span], is_left: [Bool]) -> Int? {
   var longest: Int? = none, length = 0
   for i, ranks in @ranks {
-    if not ((ranks.low <= rank) & (rank <= ranks.high) & (@pairs[i].high > length)) { continue }
+    if not (ranks.low <= rank <= ranks.high and @pairs[i].high > length) { continue }
     if is_left[counted[i].low..counted[i].high + 1].has(true) { continue }
     longest = i
     length = @pairs[i].high

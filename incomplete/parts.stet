@@ -4,7 +4,6 @@
 // keeping one for each part would take cubic memory. Only the newest parts keep theirs. The others
 // are worked out again, from the choices that led to them.
 
-import ../regions/arc { Arc }
 import ../regions/choice { Choice }
 import ../regions/region { Region }
 
@@ -15,9 +14,11 @@ type Part { depth: Int, choice: Choice, region: Region? }
 
 pub type Parts {
   whole: Region?,
-  path: List<Choice>,  // The choices that lead to the region that was popped last.
+  is_whole_waiting: Bool = false,  // No choice leads to the whole, so it isn't in `waiting`.
+  path: List<Choice>,              // The choices that lead to the region that was popped last.
   waiting: List<Part>,
 }
+  claim if @is_whole_waiting { @path.is_empty() }
   claim every j, part in @waiting {
     0 <= part.depth <= @path.size and every i in 0..j { @waiting[i].depth <= part.depth }
   }
@@ -30,9 +31,7 @@ pub fn Parts.of(take whole: Region) -> Parts {
     if whole.has(layout) { result.has(layout) }
   }
 
-  arc = Arc { from: 0, to: 0 }
-  everything = Choice { arc, lengths: arc.lengths(whole) }
-  Parts { whole, path: [], waiting: [Part { depth: 0, choice: everything, region: whole }] }
+  Parts { whole, is_whole_waiting: true, path: [], waiting: [] }
 }
 
 pub fn Parts.is_empty(self) -> Bool {
@@ -40,7 +39,7 @@ pub fn Parts.is_empty(self) -> Bool {
     every layout: List<Int> { not @has(layout) }
   }
 
-  @waiting.is_empty()
+  not @is_whole_waiting and @waiting.is_empty()
 }
 
 // Takes out the newest part, and returns it as a tight region if it holds anything.
@@ -49,6 +48,11 @@ pub fn Parts.pop(edit self) -> Region? {
     if (old self).has(layout) {
       @has(layout) or @is_at(layout) and result is some(region) and region.has(layout)
     }
+  }
+
+  if @is_whole_waiting {
+    @is_whole_waiting = false
+    return @whole
   }
 
   Part { depth, choice, region } = try @waiting.pop()
@@ -97,7 +101,8 @@ fn Parts.push(edit self, take region: Region, choice: Choice) {
 pub spec fn Parts.has(self, layout: [Int]) -> Bool {
   @whole is some(whole)
     and whole.has(layout)
-    and any part in @waiting { part.has(layout) and follows(layout, @path, part.depth) }
+    and (@is_whole_waiting
+      or any part in @waiting { part.has(layout) and follows(layout, @path, part.depth) })
 }
 
 // Whether the layout meets the choices that lead to the region that was popped last.

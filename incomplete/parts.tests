@@ -1,3 +1,4 @@
+import ../regions/arc { Arc }
 import ../regions/span { Span }
 
 test "a part is the same whether or not it kept its region" {

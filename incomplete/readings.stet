@@ -62,7 +62,17 @@ pub fn Readings.left_by(self, pairs: [Span]) -> Readings {
   claim result.tolerance == @tolerance and is_among(result.distances, @distances)
 
   ranks = pairs.map(pair => @ranks_of(pair))
-  @select(Matching.new(ranks, @distances.size).left_over(), []).readings
+  is_left = Matching.new(ranks, @distances.size).left_over()
+  var distances = List<Int>()
+  distances.reserve(@distances.size)
+  for rank, distance in @distances {
+    invariant is_among(distances, @distances[..rank])
+    invariant every left in distances { rank > 0 and left <= @distances[rank - 1] }
+
+    if is_left[rank] { distances.push(distance) }
+  }
+
+  Readings { distances, tolerance: @tolerance }
 }
 
 // Returns the ranks of the readings that a pair with this span could explain. A right guess saves
