@@ -25,7 +25,7 @@ import ./parts { Parts }
 import ./readings {
   Readings, Selection, are_inside, distances_over, no_pair_is_far, no_ranks, readings_need_pairs,
 }
-import ./sketches { Sketches, is_anchored }
+import ./sketching/sketches { Sketches, is_anchored }
 
 pub type IncompleteSearch {
   measured: Measurements,

@@ -7,28 +7,20 @@
 
 part proofs/sketches
 
-import ../core/distances {
+import ../../core/distances {
   distances_from, distances_of, fits, fitting_points_are_on_track, is_part_of,
 }
-import ../core/measurements { Measurements }
-import ../core/track { Track, ascends }
-import ../regions/region { Region }
-import ../regions/span { Span }
-import ./readings {
-  Readings, adding_a_point_adds_its_misses, are_inside, distances_over, misses_add_up,
-  only_so_many_miss, spans_miss_no_more, unplaced_in, unplaced_points_complete_it,
+import ../../core/measurements { Measurements }
+import ../../core/track { Track, ascends }
+import ../../regions/region { Region }
+import ../../regions/span { Span }
+import ../readings {
+  Readings, adding_a_point_adds_its_misses, are_inside, misses_add_up, only_so_many_miss,
+  spans_miss_no_more, unplaced_in, unplaced_points_complete_it,
 }
-
-// The layouts that have a point of their own in each of the places, and all the rest in the open
-// spans. Positions are measured from the first place.
-type Sketch {
-  places: List<Span>,
-  open: List<Span>,
-  cut_by: Int,  // How many of the places the open spans have been cut to suit.
-}
-
-// A sketch for which the candidates are open too, and one of them has to hold the next point.
-type Branch { sketch: Sketch, candidates: List<Span> }
+import ./branches { Branch, limit_memory }
+import ./sketch { Sketch, are_in, is_drawn, pairs_among, region_of }
+import ./spans { between, covers, cut, edges_around }
 
 pub type Sketches {
   measured: Measurements,
@@ -107,75 +99,9 @@ pub fn Sketches.step(edit self) -> Region? {
 
   if sketch.places.size == @measured.point_count { return region_of(sketch, @whole) }
   next = try branch_from(sketch, @readings, @measured)
-  if @holds_too_much() and edit @branches.last() is some(parent) { parent.rejoin() }
+  limit_memory(edit @branches, @readings.distances.size)
   @branches.push(next)
   none
-}
-
-// A branch can have several open spans for each reading, and there can be a branch for each point.
-// That would take cubic memory, so past this, a branch has its spans joined up while it waits.
-fn Sketches.holds_too_much(self) -> Bool {
-  spans = @branches.sum(branch => branch.sketch.open.size)
-  spans > max(spans_per_reading * @readings.distances.size, few_spans)
-}
-
-const spans_per_reading = 16
-const few_spans = 200_000
-
-fn Branch.rejoin(edit self) {
-  claim every layout: List<Int> {
-    if (old self).has(layout) { @has(layout) }
-  }
-
-  @sketch.open = joined(@sketch.open.sorted_by(span => span.low))
-  @sketch.cut_by = 0
-}
-
-// Joins each span to the one before it, if that ends just where it starts.
-fn joined(spans: [Span]) -> List<Span> {
-  claim every position: Int {
-    if covers(spans, position) { covers(result, position) }
-  }
-
-  var runs = List<Span>()
-  for span in spans {
-    if edit runs.last() is some(run) and run.high + 1 == span.low {
-      run = Span { low: min(run.low, span.low), high: max(run.high, span.high) }
-    } else {
-      runs.push(span)
-    }
-  }
-
-  runs
-}
-
-// Takes out the layouts whose next point is in the last candidate.
-fn Branch.split_off(edit self) -> Sketch? {
-  claim every layout: List<Int> {
-    if (old self).has(layout) {
-      result is some(sketch) and (sketch.has(layout) or @has(layout) and not @candidates.is_empty())
-    }
-  }
-
-  spec before = self
-  place = try @candidates.pop()
-
-  // The place stays open if it has room for another point.
-  var open = @candidates + @sketch.open
-  if place.width() > 0 { open.push(place) }
-  sketch = Sketch { places: @sketch.places + [place], open, cut_by: @sketch.cut_by }
-  prove every layout: List<Int> {
-    every placed: List<Int> {
-      if before.leads_to(layout, placed) { sketch.has(layout) or @leads_to(layout, placed) }
-    }
-  } by {
-    if layout.first_where(point => not placed.has(point) and place.has(point - placed[0]))
-        is some(next) {
-      prove is_drawn(layout, placed + [next], sketch.places, sketch.open)
-    }
-  }
-
-  sketch
 }
 
 const max_extra_misses = 8
@@ -352,117 +278,6 @@ fn lacks_room(
   shortest = left.distances.first() else return false
   perfect.size + spare < unplaced
     and perfect.all(span => span.width() < max(shortest - left.tolerance, 1))
-}
-
-fn pairs_among(places: [Span], track: Track) -> List<Span> {
-  claim every placed: List<Int> {
-    if are_in(placed, places) and placed.all_distinct(point => point) {
-      are_inside(distances_of(placed, track), result)
-    }
-  }
-
-  var pairs = List<Span>()
-  for to, place in places {
-    for from in 0..to {
-      invariant every placed: List<Int> {
-        if are_in(placed, places) and placed.all_distinct(point => point) {
-          are_inside(
-            distances_of(placed[..to], track) + distances_from(placed[to], placed[..from], track),
-            pairs,
-          )
-        }
-      }
-
-      pairs.push(between(places[from], place, track))
-    }
-  }
-
-  pairs
-}
-
-// Returns the distances from a point in one span to a different point in the other.
-fn between(a: Span, b: Span, track: Track) -> Span {
-  least = max(max(a.low - b.high, b.low - a.high), 1)
-  distances_over(Span { low: least, high: max(a.high - b.low, b.high - a.low) }, track)
-}
-
-// Returns the positions at which a point starts or stops meeting a reading from the place.
-fn edges_around(place: Span, left: Readings, track: Track) -> List<Int> {
-  var edges = List<Int>()
-  for distance in left.distances {
-    for offset in [distance, -distance] {
-      for edge in [place.low + offset - left.tolerance, place.high + offset + left.tolerance + 1] {
-        edges.push(if track is :circle(around) { edge.floor_mod(around) } else { edge })
-      }
-    }
-  }
-
-  edges.sort()
-  edges
-}
-
-// Starts a new span at each of the ascending edges, but leaves whole any that's at most `narrow`.
-fn cut(spans: [Span], edges: [Int], narrow: Int) -> List<Span> {
-  claim every position: Int {
-    if covers(spans, position) { covers(result, position) }
-  }
-
-  var pieces = List<Span>()
-  for done, span in spans {
-    invariant every position: Int {
-      if covers(spans[..done], position) { covers(pieces, position) }
-    }
-
-    var rest = span
-    if span.width() > narrow {
-      for edge in edges[edges.partition_point(each => each <= span.low)..] {
-        if edge > span.high { break }
-        if edge <= rest.low { continue }
-        pieces.push(Span { ..rest, high: edge - 1 })
-        rest.low = edge
-      }
-    }
-
-    pieces.push(rest)
-  }
-
-  pieces
-}
-
-// Places may overlap, so their order isn't known. But the point that comes in any position is
-// between the low end and the high end that come in that position.
-fn region_of(sketch: Sketch, whole: Region) -> Region {
-  claim every layout: List<Int> {
-    if sketch.has(layout)
-        and whole.has(layout)
-        and ascends(layout)
-        and layout.size == sketch.places.size {
-      result.has(layout)
-    }
-  }
-
-  lows = sketch.places.map(place => place.low).sorted()
-  highs = sketch.places.map(place => place.high).sorted()
-  prove every layout: List<Int> {
-    every placed: List<Int> {
-      if is_drawn(layout, placed, sketch.places, sketch.open)
-          and ascends(layout)
-          and layout.size == lows.size {
-        every i, point in layout { lows[i] <= point - placed[0] <= highs[i] }
-      }
-    }
-  } by {
-    sorted_ends_hold_it(lows, highs, sketch.places, layout, placed)
-  }
-
-  var region = whole
-  for to in 0..lows.size {
-    for from in 0..to {
-      region.limit(from, to, Span { low: lows[to] - highs[from], high: highs[to] - lows[from] })
-    }
-  }
-
-  region
 }
 
 // Whether the layout is a solution that's in a sketch that the search is still to come to.

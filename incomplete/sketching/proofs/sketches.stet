@@ -1,37 +1,6 @@
-// Which layouts a sketch stands for, and why its branch stands for all of them.
+// Why a sketch's branch stands for all of its layouts.
 
 part of sketches
-
-spec fn Sketch.has(self, layout: [Int]) -> Bool {
-  any placed: List<Int> { is_drawn(layout, placed, @places, @open) }
-}
-
-spec fn Branch.has(self, layout: [Int]) -> Bool {
-  any placed: List<Int> { @leads_to(layout, placed) }
-}
-
-spec fn Branch.leads_to(self, layout: [Int], placed: [Int]) -> Bool {
-  is_drawn(layout, placed, @sketch.places, @candidates + @sketch.open) and any point in layout {
-    not placed.has(point) and covers(@candidates, point - placed[0])
-  }
-}
-
-// Whether these of the layout's points are in the places, and its others are in the open spans.
-spec fn is_drawn(layout: [Int], placed: [Int], places: [Span], open: [Span]) -> Bool {
-  is_part_of(placed, layout)
-    and are_in(placed, places)
-    and every point in layout { placed.has(point) or covers(open, point - placed[0]) }
-}
-
-spec fn are_in(placed: [Int], places: [Span]) -> Bool {
-  placed.size == places.size
-    and placed.size > 0
-    and every i, place in places { place.has(placed[i] - placed[0]) }
-}
-
-spec fn covers(spans: [Span], position: Int) -> Bool {
-  any span in spans { span.has(position) }
-}
 
 // Whether the pairs that have an unplaced point miss at most `spare` times.
 spec fn can_spare(spare: Int, left: Readings, layout: [Int], placed: [Int], track: Track) -> Bool {
@@ -162,60 +131,5 @@ proof fn one_point_to_a_span(
 
       one_point_to_a_span(perfect.without(at), left, placed, earlier, track)
     }
-  }
-}
-
-// Once every point is placed, the sorted ends of the places hold the layout's points in order.
-proof fn sorted_ends_hold_it(
-  lows: [Int],
-  highs: [Int],
-  places: [Span],
-  layout: [Int],
-  placed: [Int],
-) {
-  require ascends(layout),
-    is_part_of(placed, layout),
-    are_in(placed, places),
-    placed.size == layout.size
-  require lows.is_sorted(), is_permutation(lows, places.map(place => place.low))
-  require highs.is_sorted(), is_permutation(highs, places.map(place => place.high))
-  claim every i, point in layout { lows[i] <= point - placed[0] <= highs[i] } by {
-    pigeonhole(placed, each => each, layout)
-    prove is_permutation(layout, placed)
-    sorting_keeps_bounds(places.map(place => place.low), placed, lows, layout, -placed[0], i)
-    sorting_keeps_bounds(placed, places.map(place => place.high), layout, highs, placed[0], i)
-  }
-}
-
-proof fn sorting_keeps_bounds(
-  a: [Int],
-  b: [Int],
-  sorted_a: [Int],
-  sorted_b: [Int],
-  shift: Int,
-  at: Int,
-) {
-  require a.size == b.size, 0 <= at < a.size, every i in 0..a.size { a[i] <= b[i] + shift }
-  require sorted_a.is_sorted(), is_permutation(sorted_a, a)
-  require sorted_b.is_sorted(), is_permutation(sorted_b, b)
-  claim sorted_a[at] <= sorted_b[at] + shift
-
-  limit = sorted_b[at]
-  smaller_ones_count_more(a, b, shift, limit)
-  sorted_count(sorted_a, limit + shift, at)
-}
-
-proof fn sorted_count(sorted: [Int], limit: Int, at: Int) {
-  require sorted.is_sorted(), 0 <= at < sorted.size
-  claim (sorted[at] <= limit) == (sorted.count(each => each <= limit) > at)
-}
-
-proof fn smaller_ones_count_more(a: [Int], b: [Int], shift: Int, limit: Int) {
-  require a.size == b.size, every i in 0..a.size { a[i] <= b[i] + shift }
-  decreases a.size
-  claim a.count(each => each <= limit + shift) >= b.count(each => each <= limit)
-
-  if a.size > 0 {
-    smaller_ones_count_more(a[..a.size - 1], b[..a.size - 1], shift, limit)
   }
 }

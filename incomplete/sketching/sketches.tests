@@ -1,5 +1,5 @@
 import random
-import ../tests/model
+import ../../tests/model
 
 // Returns the exact points of each finished sketch.
 fn centers(measured: Measurements, rejoins: Bool) -> List<List<Int>> {
