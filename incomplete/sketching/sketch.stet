@@ -6,8 +6,8 @@ import ../../core/distances { distances_from, distances_of, is_part_of }
 import ../../core/track { Track, ascends }
 import ../../regions/region { Region }
 import ../../regions/span { Span }
-import ../readings { are_inside }
-import ./spans { between, covers }
+import ../readings { Readings, are_inside }
+import ./spans { between, covers, cut, edges_around }
 
 // The layouts that have a point of their own in each of the places, and all the rest in the open
 // spans. Positions are measured from the first place.
@@ -17,6 +17,30 @@ pub data Sketch {
   cut_by: Int,  // How many of the places the open spans have been cut to suit.
 }
 
+// Cuts the open spans wherever a point starts or stops meeting a reading from one of the first
+// `count` places, so that the points in a span miss those places alike.
+pub fn Sketch.cut_to_suit(edit self, count: Int, readings: Readings, track: Track) {
+  claim @places == old @places
+  claim every layout: List<Int> {
+    every placed: List<Int> {
+      if is_drawn(layout, placed, @places, old @open) { is_drawn(layout, placed, @places, @open) }
+    }
+  }
+
+  while @cut_by < count {
+    invariant every layout: List<Int> {
+      every placed: List<Int> {
+        if is_drawn(layout, placed, @places, old @open) { is_drawn(layout, placed, @places, @open) }
+      }
+    }
+
+    edges = edges_around(@places[@cut_by], readings, track)
+    @open = cut(@open, edges, 2 * readings.tolerance)
+    @cut_by += 1
+  }
+}
+
+// Returns the distances that each pair of the places can have.
 pub fn pairs_among(places: [Span], track: Track) -> List<Span> {
   claim every placed: List<Int> {
     if are_in(placed, places) and placed.all_distinct(point => point) {
@@ -43,6 +67,8 @@ pub fn pairs_among(places: [Span], track: Track) -> List<Span> {
   pairs
 }
 
+// Returns the layouts of a sketch that has placed every point.
+//
 // Places may overlap, so their order isn't known. But the point that comes in any position is
 // between the low end and the high end that come in that position.
 pub fn region_of(sketch: Sketch, whole: Region) -> Region {

@@ -5,22 +5,15 @@
 // share what's left of those, so one of them has no more than its share. There are few places for
 // such a point, and the search tries the layouts that use one and then those that don't.
 
-part proofs/sketches
-
-import ../../core/distances {
-  distances_from, distances_of, fits, fitting_points_are_on_track, is_part_of,
-}
+import ../../core/distances { fits, fitting_points_are_on_track }
 import ../../core/measurements { Measurements }
-import ../../core/track { Track, ascends }
+import ../../core/track { ascends }
 import ../../regions/region { Region }
 import ../../regions/span { Span }
-import ../readings {
-  Readings, adding_a_point_adds_its_misses, are_inside, misses_add_up, only_so_many_miss,
-  spans_miss_no_more, unplaced_in, unplaced_points_complete_it,
-}
+import ../readings { Readings }
 import ./branches { Branch, limit_memory }
-import ./sketch { Sketch, are_in, is_drawn, pairs_among, region_of }
-import ./spans { between, covers, cut, edges_around }
+import ./misses { Budget, Prospect, misses_are_shared }
+import ./sketch { Sketch, is_drawn, region_of }
 
 pub type Sketches {
   measured: Measurements,
@@ -104,11 +97,6 @@ pub fn Sketches.step(edit self) -> Region? {
   none
 }
 
-const max_extra_misses = 8
-
-// An open span, and how many of the places a point in it is known to miss.
-data Prospect { span: Span, misses: Int }
-
 // Returns the places for the sketch's next point, or none if too many pairs would miss.
 fn branch_from(take sketch: Sketch, readings: Readings, measured: Measurements) -> Branch? {
   require sketch.places.size < measured.point_count
@@ -119,58 +107,31 @@ fn branch_from(take sketch: Sketch, readings: Readings, measured: Measurements) 
     }
   }
 
-  spec given = sketch
-  track = measured.track
-  pairs = pairs_among(sketch.places, track)
-  left = readings.left_by(pairs)
-  prove left.are_from(measured)
+  budget = try Budget.after(sketch.places, readings, measured)
 
-  // Each of those readings needs a pair, and this many of the pairs to come aren't needed.
-  pair_count = measured.distances.size + measured.missing
-  spare = pair_count - left.distances.size - left.count_misses(pairs)
-  unplaced = measured.point_count - sketch.places.size
-  prove every layout: List<Int> {
+  // A point that misses at most its share of the places meets one of any `share + 1`.
+  sketch.cut_to_suit(budget.share() + 1, budget.left, measured.track)
+  prospects = budget.prospects_of(sketch)
+  if budget.lacks_room(prospects) { return none }
+  choose_candidates(sketch, prospects, budget)
+}
+
+// The spans that miss no more than a point's share become the candidates, and the one that misses
+// least is tried first. The others stay open, unless they miss more than the whole budget.
+fn choose_candidates(take sketch: Sketch, prospects: [Prospect], budget: Budget) -> Branch? {
+  claim every layout: List<Int> {
     every placed: List<Int> {
-      if fits(layout, measured) and is_drawn(layout, placed, given.places, given.open) {
-        spare >= 0
-          and can_spare(spare, left, layout, placed, track)
-          and layout.size == measured.point_count
+      if is_drawn(layout, placed, sketch.places, sketch.open)
+          and budget.allows(layout, placed)
+          and budget.finds_fair(prospects, layout, placed) {
+        result is some(branch) and branch.leads_to(layout, placed)
       }
     }
   } by {
-    spare_is_enough(spare, left, pairs, layout, placed, measured)
+    misses_are_shared(budget, layout, placed)
   }
 
-  if spare < 0 { return none }
-
-  // A point that misses at most its share of the places meets one of any `share + 1`.
-  share = spare / unplaced
-  while sketch.cut_by <= share {
-    invariant every layout: List<Int> {
-      every placed: List<Int> {
-        if is_drawn(layout, placed, given.places, given.open) {
-          is_drawn(layout, placed, given.places, sketch.open)
-        }
-      }
-    }
-
-    edges = edges_around(sketch.places[sketch.cut_by], left, track)
-    sketch.open = cut(sketch.open, edges, 2 * left.tolerance)
-    sketch.cut_by += 1
-  }
-
-  // Counting past the share only serves to close a span, which isn't worth a long step.
-  prospects = prospects_of(sketch, min(spare, share + max_extra_misses) + 1, left, track)
-  prove every layout: List<Int> {
-    every placed: List<Int> {
-      if fits(layout, measured) and is_drawn(layout, placed, given.places, given.open) {
-        are_fair(prospects, left, layout, placed, track)
-      }
-    }
-  }
-
-  if lacks_room(prospects, unplaced, spare, left, track) { return none }
-
+  (share, spare) = (budget.share(), budget.spare)
   candidates = prospects.filter(each => each.misses <= share).sorted_by(each => -each.misses)
   others = prospects.filter(each => share < each.misses <= spare)
   branch = Branch {
@@ -183,101 +144,7 @@ fn branch_from(take sketch: Sketch, readings: Readings, measured: Measurements) 
       and if each.misses <= spare { (branch.candidates + branch.sketch.open).has(each.span) }
   }
 
-  prove every layout: List<Int> {
-    every placed: List<Int> {
-      if fits(layout, measured) and is_drawn(layout, placed, given.places, given.open) {
-        branch.leads_to(layout, placed)
-      }
-    }
-  } by {
-    misses_are_shared(spare, share, left, layout, placed, track)
-  }
-
   if branch.candidates.is_empty() { none } else { branch }
-}
-
-// Counts each open span's misses, up to `enough`.
-fn prospects_of(sketch: Sketch, enough: Int, left: Readings, track: Track) -> List<Prospect> {
-  claim every layout: List<Int> {
-    every placed: List<Int> {
-      if is_drawn(layout, placed, sketch.places, sketch.open) {
-        are_fair(result, left, layout, placed, track)
-      }
-    }
-  }
-
-  var prospects = List<Prospect>()
-  for span in sketch.open {
-    prospects.push(Prospect {
-      span,
-      misses: count_misses(span, sketch.places, enough, left, track),
-    })
-  }
-
-  prospects
-}
-
-fn count_misses(span: Span, places: [Span], enough: Int, left: Readings, track: Track) -> Int {
-  claim result >= 0
-  claim every placed: List<Int> {
-    every point: Int {
-      if are_in(placed, places) and not placed.has(point) and span.has(point - placed[0]) {
-        result <= left.misses_from(point, placed, track)
-      }
-    }
-  }
-
-  var misses = 0
-  for i, place in places {
-    invariant every placed: List<Int> {
-      every point: Int {
-        if are_in(placed, places) and not placed.has(point) and span.has(point - placed[0]) {
-          misses <= left.misses_from(point, placed[..i], track)
-        }
-      }
-    }
-
-    if misses == enough { break }
-    if not left.meet(between(place, span, track)) { misses += 1 }
-  }
-
-  misses
-}
-
-// A point misses something unless it's the first in a span that misses nothing. That's so if the
-// span is too narrow for a reading, since two points in it would then miss each other.
-fn lacks_room(
-  prospects: [Prospect],
-  unplaced: Int,
-  spare: Int,
-  left: Readings,
-  track: Track,
-) -> Bool {
-  claim every layout: List<Int> {
-    every placed: List<Int> {
-      if can_spare(spare, left, layout, placed, track)
-          and are_fair(prospects, left, layout, placed, track)
-          and layout.size == placed.size + unplaced {
-        not result
-      }
-    }
-  } by {
-    if result {
-      perfect_spans_are_needed(
-        spare,
-        prospects.filter(each => each.misses == 0).map(each => each.span),
-        left,
-        layout,
-        placed,
-        track,
-      )
-    }
-  }
-
-  perfect = prospects.filter(each => each.misses == 0).map(each => each.span)
-  shortest = left.distances.first() else return false
-  perfect.size + spare < unplaced
-    and perfect.all(span => span.width() < max(shortest - left.tolerance, 1))
 }
 
 // Whether the layout is a solution that's in a sketch that the search is still to come to.

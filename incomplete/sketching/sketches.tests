@@ -1,4 +1,5 @@
 import random
+import ../../core/track { Track }
 import ../../tests/model
 
 // Returns the exact points of each finished sketch.

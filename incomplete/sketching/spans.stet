@@ -11,11 +11,12 @@ pub fn between(a: Span, b: Span, track: Track) -> Span {
 }
 
 // Returns the positions at which a point starts or stops meeting a reading from the place.
-pub fn edges_around(place: Span, left: Readings, track: Track) -> List<Int> {
+pub fn edges_around(place: Span, readings: Readings, track: Track) -> List<Int> {
+  tolerance = readings.tolerance
   var edges = List<Int>()
-  for distance in left.distances {
+  for distance in readings.distances {
     for offset in [distance, -distance] {
-      for edge in [place.low + offset - left.tolerance, place.high + offset + left.tolerance + 1] {
+      for edge in [place.low + offset - tolerance, place.high + offset + tolerance + 1] {
         edges.push(if track is :circle(around) { edge.floor_mod(around) } else { edge })
       }
     }

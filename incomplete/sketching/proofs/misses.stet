@@ -1,13 +1,6 @@
-// Why a sketch's branch stands for all of its layouts.
+// Why a layout that fits stays within its budget of misses, and what that says of its points.
 
-part of sketches
-
-// Whether the pairs that have an unplaced point miss at most `spare` times.
-spec fn can_spare(spare: Int, left: Readings, layout: [Int], placed: [Int], track: Track) -> Bool {
-  ascends(layout)
-    and is_part_of(placed, layout)
-    and left.misses_among(layout, track) <= left.misses_among(placed, track) + spare
-}
+part of misses
 
 proof fn spare_is_enough(
   spare: Int,
@@ -31,18 +24,14 @@ proof fn spare_is_enough(
   misses_add_up(left, placed, unplaced_in(layout, placed), 0, measured.track)
 }
 
-proof fn misses_are_shared(
-  spare: Int,
-  share: Int,
-  left: Readings,
-  layout: [Int],
-  placed: [Int],
-  track: Track,
-) {
-  require can_spare(spare, left, layout, placed, track), placed.size < layout.size
-  require 0 <= share, spare < (share + 1) * (layout.size - placed.size)
+pub proof fn misses_are_shared(budget: Budget, layout: [Int], placed: [Int]) {
+  spec (left, track) = (budget.left, budget.track)
+  spec share = budget.share()
+
+  require budget.allows(layout, placed)
+
   claim every point in layout {
-    placed.has(point) or left.misses_from(point, placed, track) <= spare
+    placed.has(point) or left.misses_from(point, placed, track) <= budget.spare
   }
 
   claim any point in layout {
@@ -54,22 +43,6 @@ proof fn misses_are_shared(
   misses_add_up(left, placed, rest, 0, track)
   if every point in rest { left.misses_from(point, placed, track) > share } {
     misses_add_up(left, placed, rest, share + 1, track)
-  }
-}
-
-// Whether each unplaced point is in a prospect that doesn't overstate its misses.
-spec fn are_fair(
-  prospects: [Prospect],
-  left: Readings,
-  layout: [Int],
-  placed: [Int],
-  track: Track,
-) -> Bool {
-  placed.size > 0 and every point in layout {
-    placed.has(point) or any prospect in prospects {
-      prospect.span.has(point - placed[0])
-        and 0 <= prospect.misses <= left.misses_from(point, placed, track)
-    }
   }
 }
 
