@@ -12,10 +12,9 @@ import ./design/design
 import ./regions/variations { Variations, are_different_shapes }
 import ./search as searches
 
-pub type Counts = measurements.Counts
-
 pub type Track = tracks.Track
 pub type InvalidInput = measurements.InvalidInput
+pub type Counts = measurements.Counts
 pub type Layout = pairing.Layout
 pub type Pair = pairing.Pair
 pub type Answer = answer.Answer

@@ -13,8 +13,10 @@ import ./core/symmetry {
 import ./core/track { Track }
 import ./exact/circle { CircleSearch, is_anchored, some_rotation_is_anchored }
 import ./exact/line { LineSearch }
-import ./incomplete/incomplete { IncompleteSearch, is_turned, some_orientation_is_turned }
-import ./regions/orienting { is_oriented, some_orientation_is_kept }
+import ./incomplete/incomplete {
+  IncompleteSearch, some_orientation_starts_as_searched, starts_as_searched,
+}
+import ./regions/orienting { has_ordered_gaps, some_orientation_has_ordered_gaps }
 import ./regions/variations {
   Covered, Variations, are_different_shapes, is_variation, turning_keeps_variation,
 }

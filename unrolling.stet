@@ -26,11 +26,11 @@ pub fn unrolled(measured: Measurements) -> Measurements {
 
   :circle(around) = measured.track else return measured
   largest = measured.distances.max() else return measured
-  reach = largest + measured.tolerance
+  longest = largest + measured.tolerance
 
-  // It takes three distances to reach around a circle. Where pairs can be unmeasured, so few of
+  // It takes three distances to go around a circle. Where pairs can be unmeasured, so few of
   // them are that it takes four.
-  if (if measured.missing == 0 { 3 } else { 4 }) * reach >= around { return measured }
+  if (if measured.missing == 0 { 3 } else { 4 }) * longest >= around { return measured }
   flat = measured.on_line()
   spec readings = Readings.new(measured)
   prove every layout: List<Int> {
@@ -40,7 +40,7 @@ pub fn unrolled(measured: Measurements) -> Measurements {
       }
     }
   } by {
-    some_rotation_fits_on_line(layout, readings, reach, around, measured, flat)
+    some_rotation_fits_on_line(layout, readings, longest, around, measured, flat)
   }
 
   flat

@@ -2,7 +2,7 @@
 //
 // Like the tolerant search, it splits regions of layouts. But any pair may be unmeasured, so a
 // pair's bounds can't just be narrowed to the readings. It works from the other side: each reading
-// still needs a pair, and a region is dropped once too few of its pairs can reach them. If there
+// still needs a pair, and a region is dropped once too few of its pairs can meet them. If there
 // are only just enough for some readings, those pairs are narrowed.
 
 part proofs/incomplete
@@ -14,7 +14,9 @@ import ../core/measurements { Measurements }
 import ../core/symmetry { is_orientation_of, orientation_stays_on_track, rotation_of }
 import ../core/track { Track }
 import ../regions/arc { Arc, forward_arcs, lengths_of }
-import ../regions/orienting { is_oriented, narrow_line_orientation, some_orientation_is_kept }
+import ../regions/orienting {
+  has_ordered_gaps, narrow_line_orientation, some_orientation_has_ordered_gaps,
+}
 import ../regions/region { Region, is_line_up_to }
 import ../regions/span { Span }
 import ../regions/variations { Covered, Variations }
@@ -25,7 +27,7 @@ import ./parts { Parts }
 import ./readings {
   Readings, Selection, are_inside, distances_over, no_pair_is_far, no_ranks, readings_need_pairs,
 }
-import ./sketching/sketches { Sketches, is_anchored }
+import ./sketching/sketches { Sketches, can_be_sketched }
 
 pub type IncompleteSearch {
   measured: Measurements,
@@ -47,7 +49,7 @@ pub fn IncompleteSearch.new(
   proved require measured.missing > 0 and covered.is_empty()
   claim result.variations == variations and identical(result.covered, covered)
   claim every layout: List<Int> {
-    if fits(layout, measured) and is_turned(layout, measured) { result.has_left(layout) }
+    if fits(layout, measured) and starts_as_searched(layout, measured) { result.has_left(layout) }
   }
 
   readings = Readings.new(measured)
@@ -59,8 +61,8 @@ pub fn IncompleteSearch.new(
   }
 
   prove every layout: List<Int> {
-    if fits(layout, measured) and is_turned(layout, measured) {
-      is_line_up_to(layout, length, measured.point_count) and is_anchored(layout, measured)
+    if fits(layout, measured) and starts_as_searched(layout, measured) {
+      is_line_up_to(layout, length, measured.point_count) and can_be_sketched(layout, measured)
     }
   } by {
     if measured.track is :line {
@@ -72,7 +74,7 @@ pub fn IncompleteSearch.new(
         layout,
         measured,
       )
-      line_is_anchored(layout, measured)
+      line_can_be_sketched(layout, measured)
     }
   }
 
@@ -147,7 +149,7 @@ pub fn IncompleteSearch.step(edit self) -> List<Int>? {
 
   // A pair's distance on a circle allows two runs of lengths, and a region can hold only one.
   can_narrow = verdict is :needs_repair(_) and track is :line and spare_pairs == 0
-  if can_narrow and not claim_pairs(scarce, @arcs, edit region) { return none }
+  if can_narrow and not narrow_needed_pairs(scarce, @arcs, edit region) { return none }
   if verdict.choice() is some(choice) { @parts.split(region, choice) }
   verdict.points()
 }
@@ -169,7 +171,7 @@ fn scarce_readings(readings: Readings, ranks: [Span], measured: Measurements) ->
   }
 
   matching = Matching.new(ranks, readings.distances.size)
-  is_scarce = if matching.is_complete() { matching.tight() } else { matching.left_over() }
+  is_scarce = if matching.is_complete() { matching.critical() } else { matching.left_over() }
   scarce = readings.select(is_scarce, ranks)
   prove scarce.readings.are_from(measured)
   prove every layout: List<Int> {
@@ -190,17 +192,17 @@ const narrowings_per_point = 4
 
 // These readings need every pair that meets them, so none of those can be unmeasured, or explain
 // another reading. Narrows a line's region to suit, and returns false if that leaves nothing.
-fn claim_pairs(tight: Selection, arcs: [Arc], edit region: Region) -> Bool {
+fn narrow_needed_pairs(critical: Selection, arcs: [Arc], edit region: Region) -> Bool {
   claim every layout: List<Int> {
-    if (old region).has(layout) and tight.takes_every_pair(lengths_of(arcs, layout)) {
+    if (old region).has(layout) and critical.takes_every_pair(lengths_of(arcs, layout)) {
       result and region.has(layout)
     }
   }
 
   var allowed = narrowings_per_point * region.point_count
-  for i, ranks in reverse tight.ranks {
+  for i, ranks in reverse critical.ranks {
     if ranks.is_empty() { continue }
-    window = tight.readings.window(ranks)
+    window = critical.readings.window(ranks)
     lengths = arcs[i].lengths(region)
     if window.low <= lengths.low and lengths.high <= window.high { continue }
     if not arcs[i].narrow(edit region, window) { return false }
@@ -255,7 +257,12 @@ pub spec fn IncompleteSearch.has_left(self, layout: [Int]) -> Bool {
   @is_seeking(layout) and (@parts.has(layout) or @sketches is some(more) and more.has_left(layout))
 }
 
-// Whether the layout is turned in a way that the search looks for.
-pub spec fn is_turned(layout: [Int], measured: Measurements) -> Bool {
-  if measured.track is :line { is_oriented(layout, :line) } else { is_anchored(layout, measured) }
+// Whether the layout starts where the search has it start: a line at its shorter end gap, and a
+// circle at its largest reading.
+pub spec fn starts_as_searched(layout: [Int], measured: Measurements) -> Bool {
+  if measured.track is :line {
+    has_ordered_gaps(layout, :line)
+  } else {
+    can_be_sketched(layout, measured)
+  }
 }

@@ -7,7 +7,7 @@ import ../regions/span { Span }
 
 type Slot {
   // The ranks that this reading's pair meets. If it has no pair, they go on past the last reading.
-  reach: Span,
+  pair_ranks: Span,
   // The lowest rank that's met by a pair that ends at this reading, and was left without one.
   spare_from: Int,
 }
@@ -16,14 +16,14 @@ pub type Matching { slots: List<Slot>, unmatched: Int }
 
 // Gives each pair the first reading that's free, starting with the pairs that end soonest.
 pub fn Matching.new(pairs: [Span], reading_count: Int) -> Matching {
-  vacant = Slot { reach: Span { low: 0, high: reading_count }, spare_from: reading_count }
+  vacant = Slot { pair_ranks: Span { low: 0, high: reading_count }, spare_from: reading_count }
   var slots = List.filled(reading_count, vacant), unmatched = reading_count
   var free = FreeRanks.up_to(reading_count)
   for ranks in by_high_end(pairs, reading_count) {
     taken = free.first_from(ranks.low)
     if taken <= ranks.high {
       free.remove(taken)
-      slots[taken].reach = ranks
+      slots[taken].pair_ranks = ranks
       unmatched -= 1
     } else if ranks.high >= 0 {
       slots[ranks.high].spare_from = min(slots[ranks.high].spare_from, ranks.low)
@@ -41,7 +41,7 @@ pub fn Matching.left_over(self) -> List<Bool> {
   var is_left = List.filled(@slots.size, false), lowest_left = @slots.size
   for rank, slot in reverse @slots {
     // A matched reading can be left over too, if its pair could move up to another that can.
-    if slot.reach.high < lowest_left { continue }
+    if slot.pair_ranks.high < lowest_left { continue }
     is_left[rank] = true
     lowest_left = rank
   }
@@ -49,20 +49,20 @@ pub fn Matching.left_over(self) -> List<Bool> {
   is_left
 }
 
-// Says which readings have no pair to spare, if all of them are matched. Just as many of the pairs
-// meet those as there are readings.
-pub fn Matching.tight(self) -> List<Bool> {
-  var is_tight = List.filled(@slots.size, true), lowest_spare = @slots.size
+// Says which readings are critical, meaning that they have no pair to spare, if all of them are
+// matched. Just as many of the pairs meet those as there are readings.
+pub fn Matching.critical(self) -> List<Bool> {
+  var is_critical = List.filled(@slots.size, true), lowest_spare = @slots.size
   for rank, slot in reverse @slots {
     lowest_spare = min(lowest_spare, slot.spare_from)
     if rank < lowest_spare { continue }
 
     // A spare pair could take this reading, which would make the reading's own pair spare.
-    is_tight[rank] = false
-    lowest_spare = min(lowest_spare, slot.reach.low)
+    is_critical[rank] = false
+    lowest_spare = min(lowest_spare, slot.pair_ranks.low)
   }
 
-  is_tight
+  is_critical
 }
 
 // This is a counting sort. A pair that's below every reading ends at -1.

@@ -23,7 +23,7 @@ pub fn Readings.new(measured: Measurements) -> Readings {
 
 // Whether a pair with this span could explain any of the readings.
 pub fn Readings.meet(self, pair: Span) -> Bool {
-  claim result == @reach(pair)
+  claim result == @is_met_by(pair)
 
   least = pair.low - @tolerance
   rank = @distances.partition_point(distance => distance < least)
@@ -51,7 +51,7 @@ pub fn Readings.run_together(self) -> Bool {
 
 // Returns how many of the pairs could explain none of the readings.
 pub fn Readings.count_misses(self, pairs: [Span]) -> Int {
-  claim result == pairs.count(pair => not @reach(pair))
+  claim result == pairs.count(pair => not @is_met_by(pair))
 
   pairs.count(pair => not @meet(pair))
 }
@@ -201,7 +201,7 @@ pub spec fn Selection.takes_every_pair(self, actual: [Int]) -> Bool {
     and every i, each in @ranks { each.is_empty() or @readings.is_near(actual[i]) }
 }
 
-pub spec fn Readings.reach(self, pair: Span) -> Bool {
+pub spec fn Readings.is_met_by(self, pair: Span) -> Bool {
   any given in @distances {
     pair.low <= given + @tolerance and given - @tolerance <= pair.high
   }

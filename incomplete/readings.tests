@@ -53,7 +53,7 @@ test "a pair's ranks don't depend on the guess" (
   expect ranks.high + 1 == given.count(distance => distance - 1 <= high)
 }
 
-test "a reading is tight just if a second copy of it would go without a pair" (
+test "a reading is critical just if a second copy of it would go without a pair" (
   given: [Small; 3],
   ends: [(Small, Small); 5],
 ) {
@@ -65,8 +65,8 @@ test "a reading is tight just if a second copy of it would go without a pair" (
   expect matching.is_complete() == (most_matched(all, pairs, 1) == 3)
   if not matching.is_complete() { return }
 
-  expect matching.tight() == all.map(distance => most_matched(all + [distance], pairs, 1) == 3)
-  expect readings.select(matching.tight(), ranks).spare_pairs() == 0
+  expect matching.critical() == all.map(distance => most_matched(all + [distance], pairs, 1) == 3)
+  expect readings.select(matching.critical(), ranks).spare_pairs() == 0
 }
 
 // Sketches took over 40 seconds on this one, though few of its bands are very close.

@@ -76,9 +76,9 @@ spec fn Method.has_orientation_left(self, points: [Int], track: Track) -> Bool {
 // Whether the points fit, and are turned in a way that the method for these measurements looks for.
 spec fn is_sought(points: [Int], measured: Measurements) -> Bool {
   match measured.track {
-    _ if measured.missing > 0 => fits(points, measured) and is_turned(points, measured)
+    _ if measured.missing > 0 => fits(points, measured) and starts_as_searched(points, measured)
     _ if measured.tolerance > 0 and measured.point_count > 1 =>
-      fits(points, measured) and is_oriented(points, measured.track)
+      fits(points, measured) and has_ordered_gaps(points, measured.track)
     :line => has_exactly(points, measured.distances, :line)
     :circle(circumference) => is_anchored(points, measured.distances, circumference)
   }
@@ -126,9 +126,9 @@ proof fn some_orientation_is_sought(points: List<Int>, measured: Measurements) {
 
   if measured.missing > 0 or measured.tolerance > 0 and measured.point_count > 1 {
     if measured.missing > 0 {
-      some_orientation_is_turned(points, measured)
+      some_orientation_starts_as_searched(points, measured)
     } else {
-      some_orientation_is_kept(points, track)
+      some_orientation_has_ordered_gaps(points, track)
     }
 
     prove every turned: List<Int> {

@@ -1,29 +1,30 @@
-// Why a layout whose distances can't reach around a circle has a rotation that fits on a line.
+// Why a layout whose distances can't go around a circle has a rotation that fits on a line.
 
 part of unrolling
 
-spec fn is_within_reach(readings: Readings, reach: Int, measured: Measurements) -> Bool {
+// Whether these are all of the readings, and none allows a distance over `longest`.
+spec fn allow_at_most(readings: Readings, longest: Int, measured: Measurements) -> Bool {
   readings.are_from(measured)
     and readings.distances.size == measured.distances.size
-    and 0 <= reach
-    and every given in readings.distances { given + readings.tolerance <= reach }
+    and 0 <= longest
+    and every given in readings.distances { given + readings.tolerance <= longest }
 }
 
-spec fn cannot_reach_around(around: Int, reach: Int, measured: Measurements) -> Bool {
+spec fn is_short_arc(around: Int, longest: Int, measured: Measurements) -> Bool {
   measured.track == :circle(around)
-    and (4 * reach < around or measured.missing == 0 and 3 * reach < around)
+    and (4 * longest < around or measured.missing == 0 and 3 * longest < around)
 }
 
 proof fn some_rotation_fits_on_line(
   layout: List<Int>,
   readings: Readings,
-  reach: Int,
+  longest: Int,
   around: Int,
   measured: Measurements,
   flat: Measurements,
 ) {
-  require fits(layout, measured), is_within_reach(readings, reach, measured)
-  require cannot_reach_around(around, reach, measured), around <= Int.max_value()
+  require fits(layout, measured), allow_at_most(readings, longest, measured)
+  require is_short_arc(around, longest, measured), around <= Int.max_value()
   require flat.track is :line, flat.is_like(measured)
   claim any turned: List<Int> {
     is_orientation_of(turned, layout, measured.track) and fits(turned, flat)
@@ -39,7 +40,7 @@ proof fn some_rotation_fits_on_line(
       layout[start],
       layout,
       readings,
-      reach,
+      longest,
       around,
       measured,
     )
@@ -52,19 +53,19 @@ proof fn some_rotation_fits_on_line(
   prove fits(rotation, flat)
 }
 
-// Such points would have a pair that's out of reach. If four distances can't reach around, they'd
+// Such points would have a pair that's over `longest`. If four distances can't go around, they'd
 // have two, and each other point would miss one of them, which is more than can be unmeasured.
 proof fn no_three_surround_the_center(
   second: Int,
   third: Int,
   layout: [Int],
   readings: Readings,
-  reach: Int,
+  longest: Int,
   around: Int,
   measured: Measurements,
 ) {
-  require fits(layout, measured), is_within_reach(readings, reach, measured)
-  require cannot_reach_around(around, reach, measured)
+  require fits(layout, measured), allow_at_most(readings, longest, measured)
+  require is_short_arc(around, longest, measured)
   require layout.has(second), layout.has(third), 0 < 2 * second <= around < 2 * third
   claim 2 * (third - second) >= around
 
@@ -76,7 +77,7 @@ proof fn no_three_surround_the_center(
     missing_point_has_pair([], layout, 0, second, track)
     missing_point_has_pair([], layout, 0, third, track)
     missing_point_has_pair([], layout, second, third, track)
-    prove every distance in distances_of(layout, track) { distance <= reach }
+    prove every distance in distances_of(layout, track) { distance <= longest }
   } else if 2 * (third - second) < around {
     corners = [0, second, third]
     prove distances_of(corners, track) == [second, around - third, third - second]
@@ -86,10 +87,10 @@ proof fn no_three_surround_the_center(
 
     each_other_point_misses(readings, corners, layout, measured)
 
-    // No arc is over twice the reach, and together they're over four times it.
-    no_pair_is_far(0, second, readings, reach, layout, measured)
-    no_pair_is_far(0, third, readings, reach, layout, measured)
-    no_pair_is_far(second, third, readings, reach, layout, measured)
+    // No arc is over twice `longest`, and together they're over four times it.
+    no_pair_is_far(0, second, readings, longest, layout, measured)
+    no_pair_is_far(0, third, readings, longest, layout, measured)
+    no_pair_is_far(second, third, readings, longest, layout, measured)
     prove readings.misses_among(corners, track) >= 2
   }
 }

@@ -45,7 +45,7 @@ fn GapOrder.limit(self, edit region: Region) {
 // Orients a region that's about to be tightened. Like `Region.limit`, it leaves the other bounds.
 pub fn limit_orientation(edit region: Region, track: Track) {
   claim every layout: List<Int> {
-    if is_oriented(layout, track) and (old region).has(layout) { region.has(layout) }
+    if has_ordered_gaps(layout, track) and (old region).has(layout) { region.has(layout) }
   }
 
   :circle(circumference) = track else {
@@ -67,7 +67,9 @@ pub fn limit_orientation(edit region: Region, track: Track) {
 // leaves nothing.
 pub fn narrow_line_orientation(edit region: Region) -> Bool {
   claim every layout: List<Int> {
-    if is_oriented(layout, :line) and (old region).has(layout) { result and region.has(layout) }
+    if has_ordered_gaps(layout, :line) and (old region).has(layout) {
+      result and region.has(layout)
+    }
   }
 
   order = GapOrder.on_line(region.point_count)
@@ -79,8 +81,8 @@ spec fn GapOrder.holds_in(self, layout: [Int]) -> Bool {
   @shorter.length_in(layout) <= @longer.length_in(layout)
 }
 
-// Whether the layout is in one of the orientations that are kept.
-pub spec fn is_oriented(layout: [Int], track: Track) -> Bool {
+// Whether the layout's gaps are in the order that orienting keeps.
+pub spec fn has_ordered_gaps(layout: [Int], track: Track) -> Bool {
   last = layout.size - 1
   if last < 1 { return false }
   :circle(around) = track else return layout[1] - layout[0] <= layout[last] - layout[last - 1]

@@ -1,5 +1,6 @@
 // A set of layouts, described by a lower and an upper bound on the offset between each two points.
-// The points are numbered from 0 in ascending order.
+// The points are numbered from 0 in ascending order. A region is tight if no bound is looser than
+// the others imply.
 
 import ../core/track { Track }
 import ./span { Span }

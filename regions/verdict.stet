@@ -9,7 +9,7 @@ import ./variations { Covered, Variations }
 pub type Verdict =
   // The center is a variation on a shape that was already yielded.
   | covered(Choice?)
-  // The search has to narrow the region further before it can say that the center fits.
+  // The search has to split the region further before it can say that the center fits.
   | needs_repair(Choice)
   // This center fits, and the region may hold other layouts or shapes too.
   | found(List<Int>, Choice?)

@@ -10,7 +10,7 @@ import ../regions/span { Span }
 
 // Shrinks each span to the ranks that it can have when every span gets a different rank below
 // `spans.size`. Returns false if they can't.
-pub fn narrow_ranks(edit spans: [Span]) -> Bool {
+pub fn shrink_ranks(edit spans: [Span]) -> Bool {
   claim spans.size == old spans.size
   claim every ranks: List<Int> {
     if is_assignment(ranks, old spans) { result and is_assignment(ranks, spans) }

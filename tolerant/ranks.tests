@@ -11,18 +11,18 @@ fn assignments(spans: [Span]) -> List<List<Int>> {
   all
 }
 
-fn expect_exact_narrowing(spans: [Span]) {
+fn expect_exact_shrinking(spans: [Span]) {
   possible = assignments(spans)
-  var narrowed = copy spans
-  expect narrow_ranks(edit narrowed) == not possible.is_empty()
+  var shrunk = copy spans
+  expect shrink_ranks(edit shrunk) == not possible.is_empty()
   if possible.is_empty() { return }
-  for i, span in narrowed {
+  for i, span in shrunk {
     ranks = possible.map(assignment => assignment[i])
     expect ranks.min() == span.low and ranks.max() == span.high
   }
 }
 
-test "any four spans are narrowed to just the ranks that they can have" {
+test "any four spans are shrunk to just the ranks that they can have" {
   var spans = List<Span>()
   for high in 0..4 {
     for low in 0..=high { spans.push(Span { low, high }) }
@@ -31,7 +31,7 @@ test "any four spans are narrowed to just the ranks that they can have" {
   for a in spans {
     for b in spans {
       for c in spans {
-        for d in spans { expect_exact_narrowing([a, b, c, d]) }
+        for d in spans { expect_exact_shrinking([a, b, c, d]) }
       }
     }
   }
@@ -40,9 +40,9 @@ test "any four spans are narrowed to just the ranks that they can have" {
 type Rank = Int where 0 <= it < 7
 
 test "so are seven" (ends: [(Rank, Rank); 7]) {
-  expect_exact_narrowing(ends.map(((a, b)) => Span { low: min(a, b), high: max(a, b) }))
+  expect_exact_shrinking(ends.map(((a, b)) => Span { low: min(a, b), high: max(a, b) }))
 }
 
 test "an empty span has no rank" {
-  expect_exact_narrowing([each(Span { low: 1, high: 0 }, Span { low: 0, high: -1 })])
+  expect_exact_shrinking([each(Span { low: 1, high: 0 }, Span { low: 0, high: -1 })])
 }

@@ -2,7 +2,7 @@
 //
 // Trying each position would multiply the work by the tolerance for every point. So this search
 // places a point in a whole span of positions at once. It splits regions of layouts into parts that
-// don't overlap, and narrows each part, until one holds a single layout or none.
+// don't overlap, and shrinks each part, until one holds a single layout or none.
 
 part proofs/splitting
 
@@ -11,7 +11,7 @@ import ../core/measurements { Measurements }
 import ../core/track { Track }
 import ../regions/arc { Arc }
 import ../regions/choice { Choice }
-import ../regions/orienting { is_oriented, limit_orientation }
+import ../regions/orienting { has_ordered_gaps, limit_orientation }
 import ../regions/region { Region }
 import ../regions/span { Span }
 import ../regions/variations { Covered, Variations }
@@ -36,7 +36,9 @@ pub fn TolerantSearch.new(
   proved require measured.missing == 0 and covered.is_empty()
   claim result.variations == variations and identical(result.covered, covered)
   claim every layout: List<Int> {
-    if fits(layout, measured) and is_oriented(layout, measured.track) { result.has_left(layout) }
+    if fits(layout, measured) and has_ordered_gaps(layout, measured.track) {
+      result.has_left(layout)
+    }
   }
 
   (track, tolerance) = (measured.track, measured.tolerance)
@@ -54,7 +56,7 @@ pub fn TolerantSearch.new(
 
 fn first_region(measured: Measurements, windows: Windows) -> Region? {
   claim every layout: List<Int> {
-    if windows.admit(layout) and is_in_reach(layout, measured, windows) {
+    if windows.admit(layout) and is_within_windows(layout, measured, windows) {
       result is some(region) and region.has(layout)
     }
   }
@@ -85,7 +87,7 @@ pub fn TolerantSearch.is_finished(self) -> Bool {
   @regions.is_empty()
 }
 
-// Narrows one region by a round, and splits it once it has settled. That can take thousands of
+// Shrinks one region by a round, and splits it once it has settled. That can take thousands of
 // rounds, so each is a step of its own. Returns a layout if it comes across one.
 pub fn TolerantSearch.step(edit self) -> List<Int>? {
   claim @variations == old @variations
@@ -100,7 +102,7 @@ pub fn TolerantSearch.step(edit self) -> List<Int>? {
 
   // A change by orienting alone doesn't earn another round, since each might gain only 1.
   limit_orientation(edit region, @track)
-  match @windows.narrow(edit region) {
+  match @windows.shrink(edit region) {
     :empty => return none
     :shrunk => {
       @regions.push(region)

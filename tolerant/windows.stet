@@ -12,7 +12,7 @@ import ../regions/arc { Arc, forward_arcs, lengths_of }
 import ../regions/choice { Choice }
 import ../regions/region { Region }
 import ../regions/span { Span }
-import ./ranks { is_assignment, narrow_ranks }
+import ./ranks { is_assignment, shrink_ranks }
 
 // The spans ascend at both ends, and there are as many as there are arcs.
 pub type Windows { pub readonly arcs: List<Arc>, pub readonly spans: List<Span> }
@@ -63,7 +63,7 @@ pub fn Windows.new(measured: Measurements) -> Windows {
   windows
 }
 
-pub type Narrowing =
+pub type Shrinking =
   // No layout in the region fits.
   | empty
   // Another round may shrink it further.
@@ -74,7 +74,7 @@ pub type Narrowing =
 // Shrinks a region by one round, and keeps every layout in it that fits. A round only counts as
 // shrinking if it moves a bound to the end of a window, so the number of rounds doesn't depend on
 // the unit.
-pub fn Windows.narrow(self, edit region: Region) -> Narrowing {
+pub fn Windows.shrink(self, edit region: Region) -> Shrinking {
   claim region.point_count == old region.point_count
   claim every layout: List<Int> {
     if @admit(layout) and (old region).has(layout) { result is not :empty and region.has(layout) }
@@ -82,7 +82,7 @@ pub fn Windows.narrow(self, edit region: Region) -> Narrowing {
 
   if not region.tighten() { return :empty }
   var ranks = @arcs.map(arc => @overlapping(arc.lengths(region)))
-  if not narrow_ranks(edit ranks) { return :empty }
+  if not shrink_ranks(edit ranks) { return :empty }
 
   var changed = false
   for i, arc in @arcs {
@@ -115,7 +115,7 @@ fn Windows.overlapping(self, lengths: Span) -> Span {
   }
 }
 
-// Given points from a narrowed region, returns none if they fit. Otherwise it returns a choice that
+// Given points from a settled region, returns none if they fit. Otherwise it returns a choice that
 // leaves them out, by moving an arc toward a window that lacks one.
 pub fn Windows.repair(self, points: [Int], region: Region) -> Choice? {
   by_length = @arcs
@@ -127,13 +127,13 @@ pub fn Windows.repair(self, points: [Int], region: Region) -> Choice? {
     if length < window.low {
       (_, arc) = by_length[..rank + 1].last_where(
         entry => entry.1.lengths(region).high >= window.low
-      ) else panic("a narrowed region has an arc for each window")
+      ) else panic("a settled region has an arc for each window")
       return Choice { arc, lengths: Span { ..arc.lengths(region), low: window.low } }
     }
 
     if length > window.high {
       (_, arc) = by_length[rank..].first_where(entry => entry.1.lengths(region).low <= window.high)
-        else panic("a narrowed region has an arc for each window")
+        else panic("a settled region has an arc for each window")
       return Choice { arc, lengths: Span { ..arc.lengths(region), high: window.high } }
     }
   }

@@ -6,34 +6,34 @@ spec fn IncompleteSearch.is_seeking(self, layout: [Int]) -> Bool {
   @covered.is_empty()
     and fits(layout, @measured)
     and layout.first() == 0
-    and is_turned(layout, @measured)
+    and starts_as_searched(layout, @measured)
     and lengths_of(@arcs, layout) == distances_of(layout, :line)
 }
 
-pub proof fn some_orientation_is_turned(layout: List<Int>, measured: Measurements) {
+pub proof fn some_orientation_starts_as_searched(layout: List<Int>, measured: Measurements) {
   spec track = measured.track
 
   require fits(layout, measured), measured.missing > 0
 
   claim any turned: List<Int> {
-    is_orientation_of(turned, layout, track) and is_turned(turned, measured)
+    is_orientation_of(turned, layout, track) and starts_as_searched(turned, measured)
   }
 
   if track is :line {
     // A line is turned as it is for the tolerant search.
-    some_orientation_is_kept(layout, track)
+    some_orientation_has_ordered_gaps(layout, track)
   } else if measured.distances.max() is some(largest) {
     reading_has_pair(largest, layout, measured)
     prove every j in 0..layout.size {
       every i in 0..j {
         if is_read_as(largest, layout[i], layout[j], measured) {
           any turned: List<Int> {
-            is_orientation_of(turned, layout, track) and is_turned(turned, measured)
+            is_orientation_of(turned, layout, track) and starts_as_searched(turned, measured)
           }
         }
       }
     } by {
-      circle_can_start_at(i, j, largest, layout, measured)
+      circle_can_start_at_reading(i, j, largest, layout, measured)
     }
   }
 }
@@ -62,7 +62,7 @@ proof fn reading_has_pair(given: Int, layout: [Int], measured: Measurements) {
   }
 }
 
-proof fn circle_can_start_at(
+proof fn circle_can_start_at_reading(
   i: Int,
   j: Int,
   largest: Int,
@@ -75,7 +75,7 @@ proof fn circle_can_start_at(
   require measured.distances.max() == largest, is_read_as(largest, layout[i], layout[j], measured)
 
   claim any turned: List<Int> {
-    is_orientation_of(turned, layout, track) and is_turned(turned, measured)
+    is_orientation_of(turned, layout, track) and starts_as_searched(turned, measured)
   }
 
   if track is :circle(around) {
@@ -88,13 +88,13 @@ proof fn circle_can_start_at(
     rotation = rotation_of(layout, start, around)
     orientation_stays_on_track(rotation, layout, track)
     prove rotation[0] == 0 and rotation[end] == track.between(layout[i], layout[j])
-    prove is_anchored(rotation, measured)
+    prove can_be_sketched(rotation, measured)
   }
 }
 
-proof fn line_is_anchored(layout: [Int], measured: Measurements) {
+proof fn line_can_be_sketched(layout: [Int], measured: Measurements) {
   require fits(layout, measured), measured.track is :line
-  claim is_anchored(layout, measured)
+  claim can_be_sketched(layout, measured)
 
   if measured.distances.max() is some(largest) { reading_has_pair(largest, layout, measured) }
 }

@@ -40,7 +40,7 @@ proof fn readings_take_pairs(readings: Readings, wanted: [Int], given: [Int], ac
 pub proof fn spans_miss_no_more(readings: Readings, pairs: [Span], actual: [Int]) {
   require are_inside(actual, pairs)
   decreases pairs.size
-  claim pairs.count(pair => not readings.reach(pair)) <= readings.misses_in(actual)
+  claim pairs.count(pair => not readings.is_met_by(pair)) <= readings.misses_in(actual)
 
   if pairs.size > 0 {
     spans_miss_no_more(readings, pairs[..pairs.size - 1], actual[..pairs.size - 1])
@@ -130,18 +130,20 @@ pub proof fn no_pair_is_far(
   a: Int,
   b: Int,
   readings: Readings,
-  reach: Int,
+  longest: Int,
   layout: [Int],
   measured: Measurements,
 ) {
   require fits(layout, measured), measured.missing > 0, layout.has(a), layout.has(b)
   require readings.are_from(measured), readings.distances.size == measured.distances.size
-  require 0 <= reach, every given in readings.distances { given + readings.tolerance <= reach }
-  claim measured.track.between(a, b) <= 2 * reach
+  require 0 <= longest, every given in readings.distances { given + readings.tolerance <= longest }
+  claim measured.track.between(a, b) <= 2 * longest
 
   fitting_points_are_on_track(layout, measured)
   track = measured.track
-  if track.between(a, b) > 2 * reach { each_other_point_misses(readings, [a, b], layout, measured) }
+  if track.between(a, b) > 2 * longest {
+    each_other_point_misses(readings, [a, b], layout, measured)
+  }
 }
 
 // A layout that fits has a pair for each reading. If none is to spare, each of them explains one.

@@ -26,7 +26,7 @@ pub type Sketches {
 // Looks for the layouts in the `whole` region.
 pub fn Sketches.new(measured: Measurements, whole: Region) -> Sketches {
   claim every layout: List<Int> {
-    if fits(layout, measured) and whole.has(layout) and is_anchored(layout, measured) {
+    if fits(layout, measured) and whole.has(layout) and can_be_sketched(layout, measured) {
       result.has_left(layout)
     }
   }
@@ -45,7 +45,7 @@ pub fn Sketches.new(measured: Measurements, whole: Region) -> Sketches {
   sketch = Sketch { places: [Span { low: 0, high: 0 }], open, cut_by: 0 }
   first = Branch { sketch, candidates: [far] }
   prove every layout: List<Int> {
-    if fits(layout, measured) and whole.has(layout) and is_anchored(layout, measured) {
+    if fits(layout, measured) and whole.has(layout) and can_be_sketched(layout, measured) {
       not far.is_empty() and first.has(layout)
     }
   } by {
@@ -153,7 +153,7 @@ pub spec fn Sketches.has_left(self, layout: [Int]) -> Bool {
 }
 
 // Whether the largest reading has a pair, which on a circle goes the short way forward from 0.
-pub spec fn is_anchored(layout: [Int], measured: Measurements) -> Bool {
+pub spec fn can_be_sketched(layout: [Int], measured: Measurements) -> Bool {
   every largest in measured.distances {
     (any distance in measured.distances { distance > largest })
       or any from in layout { starts_reading(from, largest, layout, measured) }

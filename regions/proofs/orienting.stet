@@ -2,21 +2,21 @@
 
 part of orienting
 
-pub proof fn some_orientation_is_kept(layout: List<Int>, track: Track) {
+pub proof fn some_orientation_has_ordered_gaps(layout: List<Int>, track: Track) {
   require track.can_hold(layout), layout.size >= 2
   claim any turned: List<Int> {
-    is_orientation_of(turned, layout, track) and is_oriented(turned, track)
+    is_orientation_of(turned, layout, track) and has_ordered_gaps(turned, track)
   }
 
   if track is :circle(around) {
-    circle_can_start_at(smallest_gap(layout, layout.size, around), layout, around)
+    circle_can_start_at_gap(smallest_gap(layout, layout.size, around), layout, around)
   } else {
     // Mirroring a line swaps its first gap and its last.
-    prove is_oriented(layout, track) or is_oriented(mirror_of(layout), track)
+    prove has_ordered_gaps(layout, track) or has_ordered_gaps(mirror_of(layout), track)
   }
 }
 
-proof fn circle_can_start_at(start: Int, layout: List<Int>, around: Int) {
+proof fn circle_can_start_at_gap(start: Int, layout: List<Int>, around: Int) {
   spec track = Track.circle(around)
 
   require track.can_hold(layout), layout.size >= 2, 0 <= start < layout.size
@@ -25,20 +25,20 @@ proof fn circle_can_start_at(start: Int, layout: List<Int>, around: Int) {
   }
 
   claim any turned: List<Int> {
-    is_orientation_of(turned, layout, track) and is_oriented(turned, track)
+    is_orientation_of(turned, layout, track) and has_ordered_gaps(turned, track)
   }
 
   forward = rotation_of(layout, start, around)
   rotation_shifts_gaps(layout, start, around)
   if gap_after(1, forward, around) <= gap_after(layout.size - 1, forward, around) {
-    prove is_orientation_of(forward, layout, track) and is_oriented(forward, track)
+    prove is_orientation_of(forward, layout, track) and has_ordered_gaps(forward, track)
     orientation_stays_on_track(forward, layout, track)
   } else {
     after = index_after(start, 2, layout.size)
     rotation_shifts_gaps(layout, after, around)
     mirror_reverses_gaps(rotation_of(layout, after, around), around)
     backward = mirror_of(rotation_of(layout, after, around))
-    prove is_orientation_of(backward, layout, track) and is_oriented(backward, track)
+    prove is_orientation_of(backward, layout, track) and has_ordered_gaps(backward, track)
     orientation_stays_on_track(backward, layout, track)
   }
 }

@@ -5,11 +5,11 @@ part of splitting
 spec fn TolerantSearch.is_seeking(self, layout: [Int]) -> Bool {
   @covered.is_empty()
     and @windows.admit(layout)
-    and is_oriented(layout, @track)
+    and has_ordered_gaps(layout, @track)
     and layout.first() == 0
 }
 
-spec fn is_in_reach(layout: [Int], measured: Measurements, windows: Windows) -> Bool {
+spec fn is_within_windows(layout: [Int], measured: Measurements, windows: Windows) -> Bool {
   measured.track.can_hold(layout)
     and layout.size == measured.point_count
     and if measured.track is :line and windows.spans.last() is some(longest) {

@@ -12,7 +12,7 @@ proof fn spare_is_enough(
 ) {
   require fits(layout, measured), left.are_from(measured), is_part_of(placed, layout)
   require are_inside(distances_of(placed, measured.track), pairs)
-  require spare + left.distances.size + pairs.count(pair => not left.reach(pair))
+  require spare + left.distances.size + pairs.count(pair => not left.is_met_by(pair))
     == measured.distances.size + measured.missing
   claim can_spare(spare, left, layout, placed, measured.track) and spare >= 0
   claim layout.size == measured.point_count and placed.size <= layout.size
@@ -46,7 +46,7 @@ pub proof fn misses_are_shared(budget: Budget, layout: [Int], placed: [Int]) {
   }
 }
 
-spec fn is_narrow(span: Span, left: Readings) -> Bool {
+spec fn is_shorter_than_readings(span: Span, left: Readings) -> Bool {
   span.high <= span.low
     or every given in left.distances { span.high - span.low < given - left.tolerance }
 }
@@ -60,7 +60,7 @@ proof fn perfect_spans_are_needed(
   track: Track,
 ) {
   require can_spare(spare, left, layout, placed, track), placed.size > 0
-  require every span in perfect { is_narrow(span, left) }
+  require every span in perfect { is_shorter_than_readings(span, left) }
   require every point in layout {
     placed.has(point)
       or left.misses_from(point, placed, track) > 0
@@ -81,7 +81,7 @@ proof fn one_point_to_a_span(
   track: Track,
 ) {
   require placed.size > 0, rest.all_distinct(point => point)
-  require every span in perfect { is_narrow(span, left) }
+  require every span in perfect { is_shorter_than_readings(span, left) }
   require every point in rest {
     left.misses_from(point, placed, track) > 0 or covers(perfect, point - placed[0])
   }
