@@ -81,12 +81,7 @@ pub fn Budget.prospects_of(self, sketch: Sketch) -> List<Prospect> {
   }
 
   enough = min(@spare, @share() + max_extra_misses) + 1
-  var prospects = List<Prospect>()
-  for span in sketch.open {
-    prospects.push(Prospect { span, misses: @places_missed(span, sketch.places, enough) })
-  }
-
-  prospects
+  sketch.open.map(span => Prospect { span, misses: @places_missed(span, sketch.places, enough) })
 }
 
 // Counts the places that every point in the span would miss, up to `enough`.
