@@ -1,7 +1,8 @@
 // Points that take up only a short arc of a circle.
 
-import gaps { Layout, Pair, Search, Track }
+import gaps { Pair, Track }
 import random
+import ./helpers { has_shape, take_steps }
 import ./model
 
 test "twenty noisy points on 1% of a circle are found" {
@@ -15,7 +16,7 @@ test "twenty noisy points on 1% of a circle are found" {
   expect gaps.rebuild(distances, track, 10, max_steps: 1000) is :too_many(_)
   expect gaps.rebuild(distances, track, 10, max_steps: 30_000, skip_variations: true)
       is :several(shapes)
-    and shapes.any(shape => model.is_similar(shape.points, points, track, 20))
+    and has_shape(shapes, points, track, 10)
 }
 
 test "points that reach around a circle are still found" {
@@ -60,13 +61,6 @@ test "an unmeasured pair is still measured the shorter way around" {
       == [([0, 200, 500], 200), ([0, 300, 800], longest)]
 }
 
-// Returns what each of the search's first steps gave.
-fn first_steps(take search: Search) -> List<Layout?> {
-  var steps = List<Layout?>()
-  while not search.is_finished() and steps.size < 300 { steps.push(search.step()) }
-  steps
-}
-
 test "a short arc takes the same steps as a line" (seed: Int, skips: Bool) {
   var rng = random.new(seed)
   count = rng.between(3, 12)
@@ -79,15 +73,15 @@ test "a short arc takes the same steps as a line" (seed: Int, skips: Bool) {
   // The arc is under a third of the circle, or a quarter if distances are missing.
   parts = if missing == 0 { 3 } else { 4 }
   around = parts * (size + 2 * tolerance) + 10.pow(rng.between(0, 12))
-  steps = [Track.line, Track.circle(around)].map(
-    track => first_steps(
-      if skips {
-        gaps.shapes(distances, track, tolerance, count)
-      } else {
-        gaps.layouts(distances, track, tolerance, count)
-      }
-    )
-  )
+  steps = [Track.line, Track.circle(around)].map(track => {
+    var search = if skips {
+      gaps.shapes(distances, track, tolerance, count)
+    } else {
+      gaps.layouts(distances, track, tolerance, count)
+    }
+
+    take_steps(edit search, 300)
+  })
 
   expect steps[0].map(step => step is none) == steps[1].map(step => step is none)
 }

@@ -2,6 +2,7 @@
 
 import gaps
 import random
+import ./helpers { has_shape }
 import ./model
 
 test "a gel of ten evenly spaced points gets an answer" {
@@ -15,8 +16,7 @@ test "a gel of ten evenly spaced points gets an answer" {
   points = List.filled_by(10, i => 1000 * i)
   answer = gaps.rebuild(bands, :line, 5, 100, 2_000_000, 10, skip_variations: true)
   expect answer is :too_many(_)
-    or answer is :several(shapes)
-      and shapes.any(shape => model.is_similar(shape.points, points, :line, 10))
+    or answer is :several(shapes) and has_shape(shapes, points, :line, 5)
 }
 
 test "so does a complete list for fourteen" {
@@ -45,6 +45,5 @@ test "points on a grid get an answer, with or without distances missing" {
   distances = model.measure_partly(points, :line, 5, missing, edit rng)
   answer = gaps.rebuild(distances, :line, 5, 100, Size(max_steps), count, skip_variations: true)
   expect answer is :too_many(_)
-    or answer is :several(shapes)
-      and shapes.any(shape => model.is_similar(shape.points, points, :line, 10))
+    or answer is :several(shapes) and has_shape(shapes, points, :line, 5)
 }

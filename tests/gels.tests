@@ -3,6 +3,7 @@
 
 import gaps
 import random { Rng }
+import ./helpers { has_shape }
 import ./model
 
 test "a gel that's measured within 50 gives all of its shapes" {
@@ -17,7 +18,7 @@ test "a gel that's measured within 50 gives all of its shapes" {
   expect gaps.rebuild(bands, :line, 50, 100, 2_500_000, 10, skip_variations: true)
       is :several(shapes)
     and shapes.all(shape => shape.unmeasured.size == 7)
-    and shapes.any(shape => model.is_similar(shape.points, points, :line, 100))
+    and has_shape(shapes, points, :line, 50)
   expect gaps.rebuild(bands, :line, 50, 100, 2_500_000, 10) is :too_many(_)
 }
 
@@ -45,10 +46,7 @@ test "so does a random gel, at any tolerance up to that" {
     if bands.size < 37 { continue }
     expect gaps.rebuild(bands, :line, tolerance, 100, 4_000_000, 10, skip_variations: true)
         is :several(shapes)
-      and shapes.any(shape => {
-        model.is_similar(shape.points, model.normalized(points, :line), :line, 2 * tolerance)
-      })
-
+      and has_shape(shapes, points, :line, tolerance)
     return
   }
 }

@@ -1,9 +1,6 @@
 import gaps { Track }
+import ./helpers { found }
 import ./model
-
-fn found(distances: [Int], track: Track = :line) -> List<List<Int>> {
-  gaps.layouts(distances, track).map(layout => layout.points).sorted()
-}
 
 expect found([]) == [[0]]
 expect found([5]) == [[0, 5]]

@@ -1,25 +1,17 @@
 // Rebuilding from a list that has distances missing.
 
 import gaps { Layout, Pair, Track }
-import random { Rng }
+import random
+import ./helpers { Input, found, max_length, small_input }
 import ./model
 
-const max_length = 1_000_000_000_000_000_000
-
-fn sorted_layouts(count: Int, distances: [Int], track: Track, tolerance: Int) -> List<Layout> {
-  gaps.layouts(distances, track, tolerance, count).list().sorted_by(layout => layout.points[..])
-}
-
-fn found(
-  count: Int,
-  distances: [Int],
-  track: Track = :line,
-  tolerance: Int = 0,
-) -> List<List<Int>> {
-  sorted_layouts(count, distances, track, tolerance).map(layout => layout.points)
-}
-
 fn unmeasured(layout: Layout) -> List<Int> { layout.unmeasured.map(pair => pair.distance).sorted() }
+
+// Returns the unmeasured distances of each layout, in the order of `found`.
+fn all_unmeasured(distances: [Int], track: Track, count: Int) -> List<List<Int>> {
+  layouts = gaps.layouts(distances, track, point_count: count).list()
+  layouts.sorted_by(layout => layout.points[..]).map(unmeasured)
+}
 
 test "the longest distance may be the one that's missing" {
   distances = [2, 2, 3, 3, 4, 5, 6, 7, 8]
@@ -31,23 +23,22 @@ test "the longest distance may be the one that's missing" {
 
 test "two missing distances leave five layouts" {
   distances = [2, 3, 4, 5, 6, 7, 8, 10]
-  expect found(5, distances)
+  expect found(distances, point_count: 5)
     == [[0, 2, 4, 7, 10], [0, 2, 5, 8, 12], [0, 2, 6, 7, 10], [0, 3, 5, 7, 13], [0, 3, 8, 10, 14]]
-  expect sorted_layouts(5, distances, :line, 0).map(unmeasured)
-    == [[2, 3], [3, 12], [1, 4], [2, 13], [11, 14]]
+  expect all_unmeasured(distances, :line, 5) == [[2, 3], [3, 12], [1, 4], [2, 13], [11, 14]]
   expect gaps.rebuild(distances, max_layouts: 5, point_count: 5) is :several([_, _, _, _, _])
   expect gaps.rebuild(distances, max_layouts: 4, point_count: 5) is :too_many([_, _, _, _])
   expect gaps.rebuild(distances, max_steps: 1, point_count: 5) is :unfinished(_)
 }
 
 test "two distances of three points go end to end, or one inside the other" {
-  expect found(3, [3, 5]) == [[0, 2, 5], [0, 3, 8]]
-  expect found(3, [3, 5], :circle(12)) == [[0, 2, 5], [0, 3, 7]]
-  expect sorted_layouts(3, [3, 5], :circle(12), 0).map(unmeasured) == [[2], [4]]
+  expect found([3, 5], point_count: 3) == [[0, 2, 5], [0, 3, 8]]
+  expect found([3, 5], :circle(12), point_count: 3) == [[0, 2, 5], [0, 3, 7]]
+  expect all_unmeasured([3, 5], :circle(12), 3) == [[2], [4]]
 }
 
 test "a line may be longer than any distance that can be given" {
-  expect found(3, [max_length, max_length]) == [[0, max_length, 2 * max_length]]
+  expect found([max_length, max_length], point_count: 3) == [[0, max_length, 2 * max_length]]
 }
 
 test "the unmeasured pair is the one that leaves the least error" {
@@ -61,7 +52,7 @@ test "the unmeasured pair is the one that leaves the least error" {
 }
 
 test "pairing the same points another way doesn't make a second layout" {
-  all = found(3, [5, 5], :line, 1)
+  all = found([5, 5], :line, 1, 3)
   expect all.size == 9 and all[0] == [0, 1, 5] and all[8] == [0, 6, 12]
 }
 
@@ -93,30 +84,15 @@ test "any two small distances of three points give the model's layouts" {
   tolerance = each(0..=3)
   for a in 0..=8 {
     for b in 0..=a {
-      expect found(3, [a, b], track, tolerance) == model.fitting(3, [a, b], track, tolerance)
+      expect found([a, b], track, tolerance, 3) == model.fitting(3, [a, b], track, tolerance)
     }
   }
 }
 
-data Input { count: Int, distances: List<Int>, track: Track, tolerance: Int }
-
-// The noise is sometimes more than the tolerance, so that nothing may fit.
-fn small_input(seed: Int, is_circle: Bool) -> Input {
-  var rng = random.new(seed)
-  count = rng.between(3, if is_circle { 6 } else { 5 })
-  size = rng.between(count, if is_circle { 42 - 4 * count } else { 33 - 5 * count })
-  track = if is_circle { Track.circle(size) } else { Track.line }
-  tolerance = rng.between(0, 2)
-  noise = rng.between(0, tolerance + 1)
-  missing = rng.between(1, count - 2)
-  points = model.scatter(count, size, edit rng)
-  distances = model.measure_partly(points, track, noise, missing, edit rng)
-  Input { count, distances, track, tolerance }
-}
-
 test "a short list gives the model's layouts" (seed: Int, is_circle: Bool) {
-  Input { count, distances, track, tolerance } = small_input(seed, is_circle)
-  expect found(count, distances, track, tolerance)
+  Input { count, distances, track, tolerance } =
+    small_input(seed, is_circle, each(0..=2), is_short: true)
+  expect found(distances, track, tolerance, count)
     == model.fitting(count, distances, track, tolerance)
 }
 
@@ -126,7 +102,7 @@ test "so does a line with four missing" {
   tolerance = each(0, 1)
   points = model.scatter(6, 9 - tolerance, edit rng)
   distances = model.measure_partly(points, :line, tolerance, 4, edit rng)
-  expect found(6, distances, :line, tolerance) == model.fitting(6, distances, :line, tolerance)
+  expect found(distances, :line, tolerance, 6) == model.fitting(6, distances, :line, tolerance)
 }
 
 test "a noisy line without its four shortest distances has 152 layouts, in two shapes" {
@@ -137,20 +113,6 @@ test "a noisy line without its four shortest distances has 152 layouts, in two s
     and shapes.map(shape => shape.points).sorted()
       == [[0, 100, 400, 1000, 1800, 2300], [0, 100, 600, 900, 1900, 2300]]
     and shapes.all(shape => unmeasured(shape) == [100, 300, 400, 500])
-}
-
-test "each layout of a short list is similar to a shape, and no two shapes are" (
-  seed: Int,
-  is_circle: Bool,
-) {
-  Input { count, distances, track, tolerance } = small_input(seed, is_circle)
-  shapes = gaps.shapes(distances, track, tolerance, count).map(layout => layout.points)
-  fitting = model.fitting(count, distances, track, tolerance)
-  expect shapes.all(shape => fitting.has(shape))
-  for points in fitting {
-    similar = shapes.count(shape => model.is_similar(shape, points, track, 2 * tolerance))
-    expect if shapes.has(points) { similar == 1 } else { similar >= 1 }
-  }
 }
 
 test "the pairing has the least total error, and gives the smaller distance the closer pair" (
@@ -175,18 +137,5 @@ test "the pairing has the least total error, and gives the smaller distance the 
         expect smaller >= larger or layout.pairs[i].distance <= layout.pairs[j].distance
       }
     }
-  }
-}
-
-type Extreme = Int where 0 <= it < 6
-
-test "the largest numbers don't overflow" (picks: [Extreme; 13], is_circle: Bool) {
-  most = max_length
-  numbers = picks.map(pick => [1, 2, most / 3, most / 2, most - 1, most][pick])
-  track = if is_circle { Track.circle(numbers[11]) } else { Track.line }
-  for (count, size) in [(3, 2), (4, 4), (5, 7), (5, 9), (6, 11)] {
-    _ = gaps.rebuild(numbers[..size], track, numbers[12], max_steps: 100, point_count: count)
-    var shapes = gaps.shapes(numbers[..size], track, numbers[12], count)
-    for _ in 0..100 { _ = shapes.step() }
   }
 }

@@ -1,8 +1,9 @@
 // Short lists that are too large for the model. Steps are limited, since a test can't limit time. A
 // step of these searches takes about 10 microseconds in an optimized build.
 
-import gaps { Layout, Track }
+import gaps { Track }
 import random
+import ./helpers { finish, has_shape }
 import ./model
 
 const sixteen: List<Int> = [
@@ -43,19 +44,7 @@ test "so is a crowded line of 11 noisy points, without its longest" {
   distances = model.measure_noisily(points, :line, 1, edit rng).sorted()
   expect gaps.rebuild(distances[..54], :line, 1, 100, 1_000_000, 11, skip_variations: true)
       is :several(shapes)
-    and shapes.any(
-      shape => model.is_similar(shape.points, model.normalized(points, :line), :line, 2)
-    )
-}
-
-fn all_shapes(count: Int, distances: [Int], track: Track, tolerance: Int) -> List<Layout> {
-  var search = gaps.shapes(distances, track, tolerance, count), shapes = List<Layout>()
-  for _ in 0..200_000 {
-    if search.is_finished() { return shapes }
-    if search.step() is some(shape) { shapes.push(shape) }
-  }
-
-  panic("the search should have finished")
+    and has_shape(shapes, points, :line, 1)
 }
 
 test "a gel of ten points is rebuilt from 39 bands" {
@@ -65,9 +54,9 @@ test "a gel of ten points is rebuilt from 39 bands" {
     7522, 7904, 8370, 8740, 9152, 9588, 10_000,
   ]
   points = [0, 412, 1630, 2875, 3291, 5120, 6338, 7904, 9152, 10_000]
-  shapes = all_shapes(10, bands, :line, 5)
+  shapes = finish(gaps.shapes(bands, :line, 5, 10), 200_000)
   expect shapes.all(shape => shape.unmeasured.size == 6)
-  expect shapes.any(shape => model.is_similar(shape.points, points, :line, 10))
+  expect has_shape(shapes, points, :line, 5)
 }
 
 test "ten noisy points are found, however many distances are missing" {
@@ -75,8 +64,9 @@ test "ten noisy points are found, however many distances are missing" {
   missing = each(1..=8)
   var rng = random.new(missing)
   points = model.scatter(10, 10_000, edit rng)
-  shapes = all_shapes(10, model.measure_partly(points, track, 5, missing, edit rng), track, 5)
-  expect shapes.any(shape => model.is_similar(shape.points, points, track, 10))
+  distances = model.measure_partly(points, track, 5, missing, edit rng)
+  shapes = finish(gaps.shapes(distances, track, 5, 10), 200_000)
+  expect has_shape(shapes, points, track, 5)
 }
 
 // With one missing, a line's search is deep enough to set parts aside, and has to come back to

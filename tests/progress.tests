@@ -2,9 +2,8 @@
 
 import gaps { Track }
 import random { Rng }
+import ./helpers { finish, has_shape, max_length, take_steps }
 import ./model
-
-const max_length = 1_000_000_000_000_000_000
 
 // Returns positions that are at or next to round numbers, so that many distances nearly tie.
 fn near_round_numbers(count: Int, size: Int, edit rng: Rng) -> List<Int> {
@@ -30,14 +29,8 @@ fn expect_found_soon(points: [Int], distances: [Int], track: Track, tolerance: I
   answer = gaps.rebuild(distances, track, tolerance, 20, max_steps, points.size)
   expect answer is :only(_) | :several(_) | :too_many(_)
 
-  var search = gaps.shapes(distances, track, tolerance, points.size), shapes = List<List<Int>>()
-  for _ in 0..max_steps {
-    if search.is_finished() { break }
-    if search.step() is some(shape) { shapes.push(shape.points) }
-  }
-
-  expect search.is_finished()
-  expect shapes.any(shape => model.is_similar(shape, points, track, 2 * tolerance))
+  shapes = finish(gaps.shapes(distances, track, tolerance, points.size), max_steps)
+  expect has_shape(shapes, points, track, tolerance)
 }
 
 test "a few points take few steps, however large the numbers are" (seed: Int, is_circle: Bool) {
@@ -91,4 +84,32 @@ test "nor does a search with distances missing" {
   points = model.scatter(250, size, edit rng)
   distances = model.measure_partly(points, track, tolerance, missing, edit rng)
   expect gaps.rebuild(distances, track, tolerance, max_steps: 5, point_count: 250) is :unfinished(_)
+}
+
+type Extreme = Int where 0 <= it < 6
+
+fn extreme(pick: Extreme) -> Int {
+  [1, 2, max_length / 3, max_length / 2, max_length - 1, max_length][pick]
+}
+
+test "the largest numbers don't overflow in a complete list" (
+  picks: [Extreme; 12],
+  is_circle: Bool,
+) {
+  numbers = picks.map(extreme)
+  track = if is_circle { Track.circle(numbers[10]) } else { Track.line }
+  _ = gaps.rebuild(numbers[..10], track, numbers[11], max_steps: 100)
+}
+
+test "the largest numbers don't overflow with distances missing" (
+  picks: [Extreme; 13],
+  is_circle: Bool,
+) {
+  numbers = picks.map(extreme)
+  track = if is_circle { Track.circle(numbers[11]) } else { Track.line }
+  for (count, size) in [(3, 2), (4, 4), (5, 7), (5, 9), (6, 11)] {
+    _ = gaps.rebuild(numbers[..size], track, numbers[12], max_steps: 100, point_count: count)
+    var shapes = gaps.shapes(numbers[..size], track, numbers[12], count)
+    _ = take_steps(edit shapes, 100)
+  }
 }

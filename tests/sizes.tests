@@ -2,6 +2,7 @@
 
 import gaps { Track }
 import random
+import ./helpers { stands_for }
 import ./model
 
 test "a crowded line of 300 points is rebuilt" {
@@ -33,7 +34,7 @@ test "the true shape is found in noisy distances" {
   var rng = random.new(each(0..10))
   points = model.scatter(count, 10_000, edit rng)
   shapes = gaps.shapes(model.measure_noisily(points, track, 8, edit rng), track, 8)
-  expect shapes.any(shape => model.is_similar(shape.points, points, track, 16))
+  expect shapes.any(shape => stands_for(shape, points, track, 8))
 }
 
 test "evenly spaced points are found in noisy distances" {
@@ -41,7 +42,7 @@ test "evenly spaced points are found in noisy distances" {
   var rng = random.new(1)
   points = List.filled_by(12, i => 100 * i)
   shapes = gaps.shapes(model.measure_noisily(points, track, each(0, 2), edit rng), track, 5)
-  expect shapes.list() is [shape] and model.is_similar(shape.points, points, track, 10)
+  expect shapes.list() is [shape] and stands_for(shape, points, track, 5)
 }
 
 // Any gap could then be the one that was read as 95 or as 105, so there really are many shapes.
@@ -50,5 +51,5 @@ test "they're still found when the noise is as large as the tolerance" {
   var rng = random.new(1)
   points = List.filled_by(12, i => 100 * i)
   shapes = gaps.shapes(model.measure_noisily(points, track, 5, edit rng), track, 5)
-  expect shapes.any(shape => model.is_similar(shape.points, points, track, 10))
+  expect shapes.any(shape => stands_for(shape, points, track, 5))
 }

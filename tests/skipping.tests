@@ -1,7 +1,8 @@
 // Rebuilding in one call, with variations skipped.
 
-import gaps { Answer, Layout, Pair, Track }
+import gaps { Answer, Layout, Pair }
 import random
+import ./helpers { Input, has_shape, small_input }
 import ./model
 
 const two_shapes = [
@@ -54,23 +55,9 @@ test "a single shape isn't presented as the only layout" {
     and shape.points == [0, 10]
 }
 
-data Input { count: Int, distances: List<Int>, track: Track, tolerance: Int }
-
-// The noise is sometimes more than the tolerance, so that nothing may fit.
-fn small_input(seed: Int, is_circle: Bool, tolerance: Int) -> Input {
-  var rng = random.new(seed)
-  count = rng.between(1, 5)
-  size = rng.between(count, if is_circle { 42 - 4 * count } else { 33 - 5 * count })
-  track = if is_circle { Track.circle(size) } else { Track.line }
-  noise = rng.between(0, tolerance + 2)
-  missing = rng.between(0, max(count - 2, 0))
-  points = model.scatter(count, size, edit rng)
-  distances = model.measure_partly(points, track, noise, missing, edit rng)
-  Input { count, distances, track, tolerance }
-}
-
-fn Input.rebuild(self, max_layouts: Size, max_steps: Size?, skip_variations: Bool) -> Answer {
-  gaps.rebuild(@distances, @track, @tolerance, max_layouts, max_steps, @count, skip_variations)
+fn answer_to(input: Input, max_layouts: Size, max_steps: Size?, skip_variations: Bool) -> Answer {
+  Input { count, distances, track, tolerance } = input
+  gaps.rebuild(distances, track, tolerance, max_layouts, max_steps, count, skip_variations)
 }
 
 type Tolerance = Int where 1 <= it <= 2
@@ -88,7 +75,7 @@ test "the answer is what stepping through the shapes gives, up to either limit" 
   while not search.is_finished() and shapes.size <= max_layouts {
     // Trying every limit on a long search would take the square of its steps.
     if steps < 50 {
-      expect input.rebuild(max_layouts, steps, true) == :unfinished(shapes)
+      expect answer_to(input, max_layouts, steps, true) == :unfinished(shapes)
     }
 
     if search.step() is some(shape) { shapes.push(shape) }
@@ -103,8 +90,8 @@ test "the answer is what stepping through the shapes gives, up to either limit" 
     Answer.several(shapes)
   }
 
-  expect input.rebuild(max_layouts, steps, true) == expected
-  expect input.rebuild(max_layouts, none, true) == expected
+  expect answer_to(input, max_layouts, steps, true) == expected
+  expect answer_to(input, max_layouts, none, true) == expected
 }
 
 test "all of the shapes stand for all of the model's layouts" (
@@ -114,11 +101,10 @@ test "all of the shapes stand for all of the model's layouts" (
 ) {
   input = small_input(seed, is_circle, tolerance)
   fitting = model.fitting(input.count, input.distances, input.track, tolerance)
-  match input.rebuild(fitting.size, none, true) {
+  match answer_to(input, fitting.size, none, true) {
     :no_fit => expect fitting.is_empty()
-    :several(shapes) => expect fitting.all(points => {
-      shapes.any(shape => model.is_similar(shape.points, points, input.track, 2 * tolerance))
-    })
+    :several(shapes) =>
+      expect fitting.all(points => has_shape(shapes, points, input.track, tolerance))
     :only(_) | :too_many(_) | :unfinished(_) => panic("the limits leave room for every shape")
   }
 }
@@ -131,7 +117,7 @@ test "without a tolerance, the option changes nothing" (
 ) {
   input = small_input(seed, is_circle, 0)
   limit = max_steps.map(most => Size(most))
-  expect input.rebuild(max_layouts, limit, true) == input.rebuild(max_layouts, limit, false)
+  expect answer_to(input, max_layouts, limit, true) == answer_to(input, max_layouts, limit, false)
 }
 
 test "a gel of ten points, measured within 5, gives all of its shapes" {
@@ -139,5 +125,5 @@ test "a gel of ten points, measured within 5, gives all of its shapes" {
   points = model.scatter(10, 10_000, edit rng)
   bands = model.measure_noisily(points, :line, 5, edit rng)
   expect gaps.rebuild(bands, :line, 5, max_steps: 1000, skip_variations: true) is :several(shapes)
-    and shapes.any(shape => model.is_similar(shape.points, points, :line, 10))
+    and has_shape(shapes, points, :line, 5)
 }

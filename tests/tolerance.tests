@@ -1,10 +1,7 @@
 import gaps { Track }
 import random
+import ./helpers { found }
 import ./model
-
-fn found(distances: [Int], track: Track, tolerance: Int) -> List<List<Int>> {
-  gaps.layouts(distances, track, tolerance).map(layout => layout.points).sorted()
-}
 
 expect found([], :line, 3) == [[0]]
 expect found([10], :line, 1) == [[0, 9], [0, 10], [0, 11]]
@@ -54,15 +51,6 @@ test "four points that fit in many ways are found without trying each position" 
   unit = each(10_000, 10_000_000, 10_000_000_000)
   distances = [3 * unit, 4 * unit + 2, 5 * unit, 7 * unit, 9 * unit + 2, 12 * unit + 2]
   expect gaps.rebuild(distances, :line, unit, max_steps: 1000) is :too_many(_)
-}
-
-type Extreme = Int where 0 <= it < 6
-
-test "the largest numbers don't overflow" (picks: [Extreme; 12], is_circle: Bool) {
-  most = 1_000_000_000_000_000_000
-  numbers = picks.map(pick => [1, 2, most / 3, most / 2, most - 1, most][pick])
-  track = if is_circle { Track.circle(numbers[10]) } else { Track.line }
-  _ = gaps.rebuild(numbers[..10], track, numbers[11], max_steps: 100)
 }
 
 test "a search goes on to its last layout, however many there are" {
