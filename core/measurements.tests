@@ -55,7 +55,7 @@ test "a count is refused however large or small it is" {
   expect Measurements.new([1, 2, 3], :line, 0, small) fails :too_few_points(_)
 }
 
-test "the other refusals stay when a count is stated" {
+test "a number that's out of range is refused when a count is stated" {
   expect Measurements.new([1, -1], :line, 0, 3) fails :distance_out_of_range(-1)
   expect Measurements.new([1, 2], :line, -1, 3) fails :tolerance_out_of_range(-1)
   expect Measurements.new([1, 2], :circle(0), 0, 3) fails :circumference_out_of_range(0)

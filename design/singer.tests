@@ -11,7 +11,7 @@ test "each prime power gives a circle that has every distance once" {
   expect circle.points.size == order + 1 and is_perfect(circle)
 }
 
-test "any other size is rounded up" {
+test "a size that isn't one more than a prime power is rounded up" {
   expect [1, 7, 15].map(count => PerfectCircle.with_at_least(count).points.size) == [3, 8, 17]
 }
 

@@ -54,7 +54,7 @@ test "a short arc can have the largest numbers" {
       == [([0, tenth, 2 * tenth], tenth), ([0, tenth, 3 * tenth], 3 * tenth)]
 }
 
-test "an unmeasured pair is still measured the shorter way around" {
+test "an unmeasured pair's distance is the shorter way around a circle" {
   (around, longest) = each((1599, 799), (1700, 800), (2001, 800))
   expect gaps.rebuild([300, 500], :circle(around), point_count: 3) is :several(layouts)
     and layouts.map(layout => (layout.points, layout.unmeasured[0].distance)).sorted()

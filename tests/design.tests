@@ -1,3 +1,5 @@
+// Designing layouts in which no distance repeats.
+
 import gaps
 import ./model
 
@@ -26,7 +28,7 @@ test "a design whose steps ran out isn't called the shortest" {
   }
 }
 
-test "larger lines reach the published records" {
+test "lines of 12 to 28 points reach the published records" {
   (count, record) = each((12, 85), (14, 127), (20, 283), (24, 425), (28, 585))
   expect gaps.design_line(count, max_steps: 50_000).length() == record
 }

@@ -1,8 +1,8 @@
 // Evenly spaced points. Their readings come in tight clusters, so noise leaves many shapes.
 
-import gaps
+import gaps { Track }
 import random
-import ./helpers { has_shape }
+import ./helpers { has_shape, stands_for }
 import ./model
 
 test "a gel of ten evenly spaced points gets an answer" {
@@ -19,7 +19,7 @@ test "a gel of ten evenly spaced points gets an answer" {
     or answer is :several(shapes) and has_shape(shapes, points, :line, 5)
 }
 
-test "so does a complete list for fourteen" {
+test "a complete list for fourteen noisy, evenly spaced points has too many shapes" {
   set_time_limit(120s)
   var rng = random.new(1)
   distances = model.measure_noisily(List.filled_by(14, i => 1000 * i), :line, 5, edit rng)
@@ -46,4 +46,28 @@ test "points on a grid get an answer, with or without distances missing" {
   answer = gaps.rebuild(distances, :line, 5, 100, Size(max_steps), count, skip_variations: true)
   expect answer is :too_many(_)
     or answer is :several(shapes) and has_shape(shapes, points, :line, 5)
+}
+
+test "evenly spaced points are found in noisy distances" {
+  track = each(Track.line, Track.circle(1200))
+  var rng = random.new(1)
+  points = List.filled_by(12, i => 100 * i)
+  shapes = gaps.shapes(model.measure_noisily(points, track, each(0, 2), edit rng), track, 5)
+  expect shapes.list() is [shape] and stands_for(shape, points, track, 5)
+}
+
+// Any gap could then be the one that was read as 95 or as 105, so there really are many shapes.
+test "evenly spaced points are found when the noise is as large as the tolerance" {
+  track = each(Track.line, Track.circle(1200))
+  var rng = random.new(1)
+  points = List.filled_by(12, i => 100 * i)
+  shapes = gaps.shapes(model.measure_noisily(points, track, 5, edit rng), track, 5)
+  expect shapes.any(shape => stands_for(shape, points, track, 5))
+}
+
+test "evenly spaced points, whose distances repeat the most, have one layout" {
+  track = each(Track.line, Track.circle(300))
+  points = List.filled_by(60, i => 5 * i)
+  expect gaps.rebuild(model.measure(points, track), track, max_steps: 1000) is :only(layout)
+    and layout.points == points
 }

@@ -12,7 +12,7 @@ test "thirty points are found when one is far from the rest" {
     and layout.unmeasured == [Pair { first: 0, second: 1, distance: 1 }]
 }
 
-test "so are sixteen, of which eleven are bunched, without their three longest distances" {
+test "sixteen points, of which eleven are bunched, are found without three long distances" {
   points = [
     0, 23_000, 37_228, 39_709, 39_747, 39_759, 39_770, 39_801, 39_806, 39_870, 39_893, 39_940,
     39_968, 39_986, 50_016, 76_665,
@@ -23,7 +23,7 @@ test "so are sixteen, of which eleven are bunched, without their three longest d
     and layout.points == points
 }
 
-test "so are random points, however far away the others are and whichever distance is missing" {
+test "random points are found, however far off some are and whichever distance is missing" {
   (near, far) = each((49, 1), (39, 1), (28, 2), (15, 15))
   width = each(20_000, 250_000, 500_000)
   var rng = random.new(width + near)

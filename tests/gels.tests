@@ -1,9 +1,9 @@
-// Ten points, measured so roughly that bands merge. A step takes about 2 microseconds in an
-// optimized build.
+// Gels: ten points on a line, whose bands may merge when they're measured roughly. With bands
+// missing, a step takes about 2 microseconds in an optimized build.
 
 import gaps
 import random { Rng }
-import ./helpers { has_shape }
+import ./helpers { finish, has_shape }
 import ./model
 
 test "a gel that's measured within 50 gives all of its shapes" {
@@ -33,7 +33,7 @@ fn run_gel(points: [Int], tolerance: Int, edit rng: Rng) -> List<Int> {
   bands
 }
 
-test "so does a random gel, at any tolerance up to that" {
+test "a random gel gives all of its shapes, at any tolerance up to 50" {
   set_time_limit(300s)
   seed = each(0..8)
   tolerance = [50, 50, 50, 50, 50, 35, 20, 10][seed]
@@ -49,4 +49,24 @@ test "so does a random gel, at any tolerance up to that" {
       and has_shape(shapes, points, :line, tolerance)
     return
   }
+}
+
+test "a gel of ten points is rebuilt from 39 bands" {
+  bands = [
+    412, 848, 1218, 1245, 1566, 1630, 1661, 1829, 2096, 2245, 2463, 2784, 2814, 2875, 3047, 3291,
+    3463, 3490, 3662, 4032, 4613, 4708, 4880, 5029, 5120, 5861, 5926, 6274, 6338, 6709, 7125, 7492,
+    7522, 7904, 8370, 8740, 9152, 9588, 10_000,
+  ]
+  points = [0, 412, 1630, 2875, 3291, 5120, 6338, 7904, 9152, 10_000]
+  shapes = finish(gaps.shapes(bands, :line, 5, 10), 200_000)
+  expect shapes.all(shape => shape.unmeasured.size == 6)
+  expect has_shape(shapes, points, :line, 5)
+}
+
+test "a gel of ten points, measured within 5, gives all of its shapes" {
+  var rng = random.new(each(0..120))
+  points = model.scatter(10, 10_000, edit rng)
+  bands = model.measure_noisily(points, :line, 5, edit rng)
+  expect gaps.rebuild(bands, :line, 5, max_steps: 1000, skip_variations: true) is :several(shapes)
+    and has_shape(shapes, points, :line, 5)
 }

@@ -1,3 +1,5 @@
+// The iterator over layouts, given a complete list of exact distances.
+
 import gaps { Track }
 import ./helpers { found }
 import ./model

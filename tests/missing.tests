@@ -58,11 +58,6 @@ test "pairing the same points another way doesn't make a second layout" {
 
 expect gaps.rebuild([1, 10, 100, 1000, 10_000], point_count: 4) is :no_fit
 expect gaps.rebuild([], point_count: 1) is :only(layout) and layout.points == [0]
-expect gaps.rebuild([1, 2, 3], point_count: 4) fails :too_many_missing(_)
-expect gaps.layouts([], point_count: 2) fails :too_many_missing(_)
-expect gaps.shapes([1, 2, 3], point_count: max_length) fails :too_many_missing(_)
-expect gaps.rebuild([1, 2, 3, 4], point_count: 3) fails :too_many_distances(_)
-expect gaps.rebuild([], point_count: 0) fails :too_few_points(0)
 
 test "stating the count of a complete list changes nothing" (seed: Int, is_circle: Bool) {
   var rng = random.new(seed)
@@ -97,7 +92,7 @@ test "a short list gives the model's layouts" (seed: Int, is_circle: Bool) {
 }
 
 // A line is searched another way once more than three are missing, which takes six points.
-test "so does a line with four missing" {
+test "a line with four distances missing gives the model's layouts" {
   var rng = random.new(each(0..20))
   tolerance = each(0, 1)
   points = model.scatter(6, 9 - tolerance, edit rng)

@@ -45,7 +45,10 @@ test "a few points take few steps, however large the numbers are" (seed: Int, is
   }
 }
 
-test "so do they with distances missing" (seed: Int, is_circle: Bool) {
+test "a few points take few steps with distances missing, however large the numbers are" (
+  seed: Int,
+  is_circle: Bool,
+) {
   var rng = random.new(seed)
   size = 10.pow(rng.between(9, 18))
   track = if is_circle { Track.circle(size) } else { Track.line }
@@ -67,7 +70,7 @@ test "a search of 200 noisy points stops soon after its one step" {
 }
 
 // Slow steps would go over stet's limit on a test's work, which is counted and not timed.
-test "no kind of search hides a long job in a step" {
+test "no search of a complete list hides a long job in a step" {
   size = each(1_000_000, 1_000_000_000)
   track = each(Track.line, Track.circle(size))
   tolerance = each(0, 1)
@@ -76,7 +79,7 @@ test "no kind of search hides a long job in a step" {
   expect gaps.rebuild(distances, track, tolerance, max_steps: 5) is not :no_fit
 }
 
-test "nor does a search with distances missing" {
+test "no search with distances missing hides a long job in a step" {
   size = each(1_000_000, 1_000_000_000)
   track = each(Track.line, Track.circle(size))
   (tolerance, missing) = each((0, 1), (1, 3), (0, 248), (1, 248))

@@ -1,3 +1,5 @@
+// The five kinds of answer, and the limits that decide among them.
+
 import gaps { Track }
 import random
 import ./model
@@ -10,14 +12,6 @@ expect gaps.rebuild([1, 2, 4]) is :no_fit
 expect gaps.rebuild([2, 3, 4], :circle(9)) is :only(layout) and layout.points == [0, 2, 5]
 expect gaps.rebuild(ambiguous) is :several([_, _])
 expect gaps.rebuild([1, 2, 3, 4, 5, 6], :circle(12)) is :several([_, _])
-expect gaps.rebuild([1, 2]) fails :wrong_distance_count(2)
-
-test "where several things are wrong, one refusal comes first" {
-  expect gaps.rebuild([-1, 2], :circle(0), -1) fails :distance_out_of_range(-1)
-  expect gaps.rebuild([1, 2], :circle(0), -1) fails :tolerance_out_of_range(-1)
-  expect gaps.rebuild([1, 2], :circle(0), 0) fails :circumference_out_of_range(0)
-  expect gaps.rebuild([1, 2], :line, 0) fails :wrong_distance_count(2)
-}
 
 test "a limit on layouts doesn't make one look like the only answer" {
   expect gaps.rebuild(ambiguous, max_layouts: 0) is :too_many([])
@@ -35,13 +29,6 @@ test "a search that's stopped at any step says so" {
 
   expect sizes == [0, 1, 2]
   expect gaps.rebuild(ambiguous, max_steps: max_steps) is :several([_, _])
-}
-
-test "evenly spaced points, whose distances repeat the most, have one layout" {
-  track = each(Track.line, Track.circle(300))
-  points = List.filled_by(60, i => 5 * i)
-  expect gaps.rebuild(model.measure(points, track), track, max_steps: 1000) is :only(layout)
-    and layout.points == points
 }
 
 test "the answer says how many of the model's layouts there are" (seed: Int, is_circle: Bool) {

@@ -1,3 +1,5 @@
+// Every layout that fits a complete list within a tolerance.
+
 import gaps { Track }
 import random
 import ./helpers { found }

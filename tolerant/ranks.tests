@@ -39,7 +39,9 @@ test "any four spans are shrunk to just the ranks that they can have" {
 
 type Rank = Int where 0 <= it < 7
 
-test "so are seven" (ends: [(Rank, Rank); 7]) {
+test "seven random spans are shrunk to just the ranks that they can have" (
+  ends: [(Rank, Rank); 7],
+) {
   expect_exact_shrinking(ends.map(((a, b)) => Span { low: min(a, b), high: max(a, b) }))
 }
 
