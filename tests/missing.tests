@@ -91,7 +91,9 @@ test "a short list gives the model's layouts" (seed: Int, is_circle: Bool) {
     == model.fitting(count, distances, track, tolerance)
 }
 
-// A line is searched another way once more than three are missing, which takes six points.
+// A line may be sketched once more than three are missing, which takes six points. The exact ones
+// here are, but the noisy ones have readings that run together, and so are split from the start.
+// incomplete/incomplete.tests sends the same inputs through the sketches.
 test "a line with four distances missing gives the model's layouts" {
   var rng = random.new(each(0..20))
   tolerance = each(0, 1)
@@ -100,6 +102,7 @@ test "a line with four distances missing gives the model's layouts" {
   expect found(distances, :line, tolerance, 6) == model.fitting(6, distances, :line, tolerance)
 }
 
+// These readings are well apart, so this noisy line is sketched.
 test "a noisy line without its four shortest distances has 152 layouts, in two shapes" {
   distances = [600, 800, 900, 1000, 1300, 1400, 1700, 1800, 1900, 2200, 2300]
   expect gaps.layouts(distances, :line, 1, 6).count() == 152
