@@ -80,6 +80,8 @@ proof fn no_three_surround_the_center(
     prove every distance in distances_of(layout, track) { distance <= longest }
   } else if 2 * (third - second) < around {
     corners = [0, second, third]
+
+    // The three arcs between the corners go once around, and each other point misses a corner.
     prove distances_of(corners, track) == [second, around - third, third - second]
     prove every point in layout {
       corners.has(point) or readings.misses_from(point, corners, track) >= 1
@@ -91,6 +93,8 @@ proof fn no_three_surround_the_center(
     no_pair_is_far(0, second, readings, longest, layout, measured)
     no_pair_is_far(0, third, readings, longest, layout, measured)
     no_pair_is_far(second, third, readings, longest, layout, measured)
+
+    // So two of them are over `longest`, and miss.
     prove readings.misses_among(corners, track) >= 2
   }
 }

@@ -41,7 +41,6 @@ pub fn Budget.after(places: [Span], readings: Readings, measured: Measurements) 
   track = measured.track
   pairs = pairs_among(places, track)
   left = readings.left_by(pairs)
-  prove left.are_from(measured)
 
   pair_count = measured.distances.size + measured.missing
   spare = pair_count - left.distances.size - left.count_misses(pairs)

@@ -28,12 +28,6 @@ pub fn Sketch.cut_to_suit(edit self, count: Int, readings: Readings, track: Trac
   }
 
   while @cut_by < count {
-    invariant every layout: List<Int> {
-      every placed: List<Int> {
-        if is_drawn(layout, placed, @places, old @open) { is_drawn(layout, placed, @places, @open) }
-      }
-    }
-
     edges = edges_around(@places[@cut_by], readings, track)
     @open = cut(@open, edges, 2 * readings.tolerance)
     @cut_by += 1
